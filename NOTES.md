@@ -1,0 +1,18 @@
+# Notes
+
+## Open questions about the spec
+- The spec names no budgets. There are three, for samples, primes and degree, and the caller can
+  change each.
+- It doesn't say how a formula is scaled. The denominator's leading coefficient is 1.
+- It doesn't say whether a skipped point is a sample. It is, since it cost a call.
+
+## Rules that must always hold
+1. I never get a formula unless it has matched fresh samples of my calculation, under a prime that
+   wasn't used to build it.
+2. The formula is exact and reduced: its two polynomials share no factor, and each coefficient is in
+   lowest terms, however long it is.
+3. A point where my calculation divides by zero is skipped. It never counts as a value or a match.
+4. A prime that gives a reduced degree never gets into my formula, whether it comes first or later.
+5. My budgets are never overspent, and when one runs out I get a failure and not a guess.
+6. The number of samples that I'm told is the number of times that my calculation was called, and
+   the calls stop once the fresh checks agree.
