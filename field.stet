@@ -1,0 +1,139 @@
+// Arithmetic on remainders modulo a prime that fits in a word.
+
+import big
+
+// A remainder modulo some Field's prime. It only has a meaning in the Field that made it.
+//
+// It's kept in Montgomery form, multiplied by 2^64, so that a product needs no division.
+pub type Residue { scaled: u64 } where scaled < 1 << 63
+
+pub Residue is Equal
+
+pub fn Residue.is_zero(self) -> Bool { @scaled == 0 }
+
+// The whole numbers modulo an odd prime below 2^63.
+pub type Field {
+  pub readonly prime: u64,
+  prime_inverse: u64,  // 1 / prime, modulo 2^64
+  scale: Residue,      // 2^64
+  pub readonly zero: Residue,
+  pub readonly one: Residue,
+} where 3 <= prime < 1 << 63
+
+// Returns none unless the number is an odd prime below 2^63.
+pub fn Field.new(prime: u64) -> Field? {
+  claim if result is some(field) { field.prime == prime }
+
+  if prime < 3 or prime >= 1 << 63 or has_small_factor(prime) { return none }
+
+  // An odd number is its own inverse modulo 8, and each of Newton's steps doubles the good bits.
+  var prime_inverse = prime
+  for _ in 0..5 {
+    prime_inverse = prime_inverse *% (2 -% prime *% prime_inverse)
+  }
+
+  (_, one) = u64(1).div_wide(0, prime)
+  (_, scale) = one.div_wide(0, prime)
+  field = Field {
+    prime,
+    prime_inverse,
+    scale: Residue { scaled: scale },
+    zero: Residue { scaled: 0 },
+    one: Residue { scaled: one },
+  }
+
+  if witnesses.all(witness => field.passes_miller_rabin(witness)) { field } else { none }
+}
+
+pub fn Field.from_u64(self, n: u64) -> Residue { @scaled_product(n, @scale) }
+
+pub fn Field.from_int(self, n: Int) -> Residue {
+  if n >= 0 { @from_u64(u64(n)) } else { @neg(@from_u64(u64(-i128(n)))) }
+}
+
+pub fn Field.from_nat(self, n: big.Nat) -> Residue {
+  var total = @zero
+  for limb in reverse n.limbs { total = @add(@mul(total, @scale), @from_u64(limb)) }
+  total
+}
+
+pub fn Field.from_integer(self, n: big.Integer) -> Residue {
+  magnitude = @from_nat(n.magnitude)
+  if n.negative { @neg(magnitude) } else { magnitude }
+}
+
+// Returns the remainder as a plain number, from 0 to prime - 1.
+pub fn Field.to_u64(self, a: Residue) -> u64 { @scaled_product(1, a).scaled }
+
+pub fn Field.add(self, a: Residue, b: Residue) -> Residue {
+  sum = a.scaled + b.scaled
+  Residue { scaled: if sum >= @prime { sum - @prime } else { sum } }
+}
+
+pub fn Field.sub(self, a: Residue, b: Residue) -> Residue { @difference(a.scaled, b.scaled) }
+
+pub fn Field.neg(self, a: Residue) -> Residue { @sub(@zero, a) }
+
+pub fn Field.mul(self, a: Residue, b: Residue) -> Residue { @scaled_product(a.scaled, b) }
+
+// Returns none if b is zero.
+pub fn Field.div(self, a: Residue, b: Residue) -> Residue? { @mul(a, try @inverse(b)) }
+
+// Returns 1 / a, or none if a is zero.
+pub fn Field.inverse(self, a: Residue) -> Residue? {
+  if a.is_zero() { return none }
+
+  // This is Euclid's algorithm. Each remainder is its factor times a, modulo the prime.
+  var previous = @prime, current = @to_u64(a), previous_factor = 0, factor = 1
+  while current > 1 {
+    quotient = Int(previous / current)
+    (previous, current) = (current, previous % current)
+    (previous_factor, factor) = (factor, previous_factor - quotient * factor)
+  }
+
+  @from_int(factor)
+}
+
+pub fn Field.pow(self, base: Residue, exponent: u64) -> Residue {
+  var power = @one, square = base
+  for bit in 0..exponent.bit_width() {
+    if (exponent >> bit) & 1 == 1 { power = @mul(power, square) }
+    square = @mul(square, square)
+  }
+
+  power
+}
+
+// Montgomery's reduction of a * b. It subtracts the multiple of the prime that has the same low
+// word, which leaves just the difference of the high words.
+fn Field.scaled_product(self, a: u64, b: Residue) -> Residue {
+  multiple = a *% b.scaled *% @prime_inverse
+  @difference(a.mul_high(b.scaled), multiple.mul_high(@prime))
+}
+
+// If a is less than b then a - b wraps around, and adding the prime wraps it back.
+fn Field.difference(self, a: u64, b: u64) -> Residue {
+  Residue { scaled: a -% b +% (if a < b { @prime } else { 0 }) }
+}
+
+const small_primes: [u64; 12] = [2, 3, 5, 7, 11, 13, 17, 19, 23, 29, 31, 37]
+
+fn has_small_factor(n: u64) -> Bool { small_primes.any(prime => n % prime == 0 and n != prime) }
+
+// No composite number below 2^64 passes the Miller-Rabin test for all of these (Sinclair, 2011).
+const witnesses: [u64; 7] = [2, 325, 9375, 28178, 450775, 9780504, 1795265022]
+
+fn Field.passes_miller_rabin(self, witness: u64) -> Bool {
+  base = @from_u64(witness)
+  if base.is_zero() { return true }
+
+  twos = (@prime - 1).trailing_zeros()
+  var power = @pow(base, (@prime - 1) >> twos)
+  if power == @one { return true }
+  for _ in 0..twos {
+    if power == @neg(@one) { return true }
+    power = @mul(power, power)
+  }
+
+  false
+}
