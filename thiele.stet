@@ -3,6 +3,10 @@
 pub module
 
 import ./field
+import ./formula
+import ./fraction
 
 pub type Field = field.Field
 pub type Residue = field.Residue
+pub type Fraction = fraction.Fraction
+pub type Formula = formula.Formula

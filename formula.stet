@@ -1,0 +1,67 @@
+// A ratio of polynomials with exact coefficients.
+
+import ./fraction { Fraction }
+
+// A ratio of two polynomials that share no factor. Item i of each list is the coefficient of x^i.
+// Neither list ends with a zero, so a numerator of zero is empty, and the denominator ends with 1.
+// That leaves one way to write each formula, so `==` compares values.
+pub type Formula {
+  pub readonly numerator: List<Fraction>,
+  pub readonly denominator: List<Fraction>,
+}
+
+pub Formula is Equal
+
+pub Formula is Shown {
+  fn text(self) -> Text { @text_in("x") }
+}
+
+// The caller sees to it that the lists are in the form that Formula describes.
+internal fn Formula.from_reduced(
+  take numerator: List<Fraction>,
+  take denominator: List<Fraction>,
+) -> Formula {
+  Formula { numerator, denominator }
+}
+
+// Writes the formula with this name for its parameter, as in "(3/2*p^2 - 1) / (p + 5)".
+pub fn Formula.text_in(self, parameter: Str) -> Text {
+  top = polynomial_text(@numerator, parameter)
+  if @denominator.size == 1 { return top }
+  "({top}) / ({polynomial_text(@denominator, parameter)})"
+}
+
+// Returns the formula's exact value, or none where its denominator is zero.
+pub fn Formula.at(self, x: Fraction) -> Fraction? {
+  polynomial_at(@numerator, x).div(polynomial_at(@denominator, x))
+}
+
+fn polynomial_at(coefficients: [Fraction], x: Fraction) -> Fraction {
+  var total = Fraction.from_int(0)
+  for coefficient in reverse coefficients { total = total.mul(x).add(coefficient) }
+  total
+}
+
+fn polynomial_text(coefficients: [Fraction], parameter: Str) -> Text {
+  var text = ""
+  for power, coefficient in reverse coefficients {
+    if coefficient.is_zero() { continue }
+
+    is_negative = coefficient.numerator.negative
+    if not text.is_empty() {
+      text.add(if is_negative { " - " } else { " + " })
+    } else if is_negative {
+      text.add("-")
+    }
+
+    text.add(term_text(coefficient.abs(), parameter, power))
+  }
+
+  if text.is_empty() { "0" } else { text }
+}
+
+fn term_text(coefficient: Fraction, parameter: Str, power: Int) -> Text {
+  if power == 0 { return "{coefficient}" }
+  variable = if power == 1 { "{parameter}" } else { "{parameter}^{power}" }
+  if coefficient == Fraction.from_int(1) { variable } else { "{coefficient}*{variable}" }
+}

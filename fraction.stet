@@ -1,0 +1,75 @@
+// Exact fractions of any length.
+
+import big { Integer, Nat }
+import ./field { Field, Residue }
+
+// A fraction in lowest terms, so `==` compares values.
+pub type Fraction { pub readonly numerator: Integer, pub readonly denominator: Nat }
+  where not denominator.is_zero()
+
+pub Fraction is Equal
+
+pub Fraction is Shown {
+  fn text(self) -> Text {
+    if @is_whole() { "{@numerator}" } else { "{@numerator}/{@denominator}" }
+  }
+}
+
+// Returns none if the denominator is zero.
+pub fn Fraction.new(numerator: Integer, denominator: Integer) -> Fraction? {
+  if denominator.is_zero() { return none }
+  reduced(if denominator.negative { numerator.neg() } else { numerator }, denominator.magnitude)
+}
+
+// Returns none if the denominator is zero.
+pub fn Fraction.from_ints(numerator: Int, denominator: Int) -> Fraction? {
+  Fraction.new(Integer.from_int(numerator), Integer.from_int(denominator))
+}
+
+pub fn Fraction.from_int(n: Int) -> Fraction {
+  Fraction { numerator: Integer.from_int(n), denominator: Nat.from_u64(1) }
+}
+
+pub fn Fraction.is_zero(self) -> Bool { @numerator.is_zero() }
+
+pub fn Fraction.is_whole(self) -> Bool { @denominator.to_u64() == 1 }
+
+pub fn Fraction.abs(self) -> Fraction { Fraction { ..self, numerator: @numerator.abs() } }
+
+pub fn Fraction.add(self, other: Fraction) -> Fraction {
+  left = @numerator.mul(other.denominator.to_integer())
+  right = other.numerator.mul(@denominator.to_integer())
+  reduced(left.add(right), @denominator.mul(other.denominator))
+}
+
+pub fn Fraction.mul(self, other: Fraction) -> Fraction {
+  reduced(@numerator.mul(other.numerator), @denominator.mul(other.denominator))
+}
+
+// Returns none if the divisor is zero.
+pub fn Fraction.div(self, divisor: Fraction) -> Fraction? {
+  Fraction.new(
+    @numerator.mul(divisor.denominator.to_integer()),
+    divisor.numerator.mul(@denominator.to_integer()),
+  )
+}
+
+// Returns none if the field's prime divides the denominator.
+pub fn Fraction.modulo(self, field: Field) -> Residue? {
+  field.div(field.from_integer(@numerator), field.from_nat(@denominator))
+}
+
+fn reduced(numerator: Integer, denominator: Nat) -> Fraction {
+  require not denominator.is_zero()
+
+  common = numerator.magnitude.gcd(denominator)
+  magnitude = exact_quotient(numerator.magnitude, common)
+  Fraction {
+    numerator: Integer.from_sign_and_magnitude(numerator.negative, magnitude),
+    denominator: exact_quotient(denominator, common),
+  }
+}
+
+fn exact_quotient(n: Nat, factor: Nat) -> Nat {
+  (n.div_rem(factor) else panic("a factor of a denominator isn't zero")).quotient
+}

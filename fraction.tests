@@ -1,0 +1,33 @@
+fn shown(numerator: Int, denominator: Int) -> Text {
+  "{Fraction.from_ints(numerator, denominator) else return "none"}"
+}
+
+test shown {
+  6, 4   => "3/2"
+  6, -4  => "-3/2"
+  -6, -3 => "2"
+  0, -7  => "0"
+  1, 0   => "none"
+  0, 0   => "none"
+}
+
+test "fractions are equal exactly when their values are" (a: i8, b: i8, c: i8, d: i8) {
+  if b == 0 or d == 0 { return }
+  expect (Fraction.from_ints(a, b) == Fraction.from_ints(c, d)) == (Int(a) * d == Int(c) * b)
+  expect Fraction.from_ints(Int(a) * d, Int(b) * d) == Fraction.from_ints(a, b)
+}
+
+test "a fraction has a remainder unless the prime divides its denominator" {
+  field = Field.new(7) else panic("7 is prime")
+  expect Fraction.from_ints(-2, 3)?.modulo(field) == field.from_int(4)
+  expect Fraction.from_ints(7, 14)?.modulo(field) == field.from_int(4)
+  expect Fraction.from_ints(1, 14)?.modulo(field) is none
+}
+
+test "arithmetic follows the school rules" (a: i8, b: i8, c: i8, d: i8) {
+  x = Fraction.from_ints(a, b) else return
+  y = Fraction.from_ints(c, d) else return
+  expect x.add(y) == Fraction.from_ints(Int(a) * d + Int(c) * b, Int(b) * d)
+  expect x.mul(y) == Fraction.from_ints(Int(a) * c, Int(b) * d)
+  expect x.div(y) == Fraction.from_ints(Int(a) * d, Int(b) * c)
+}
