@@ -1,0 +1,15 @@
+// What a formula looks like modulo one prime.
+
+import ./field { Field, Residue }
+import ./polynomial
+
+// A ratio of polynomials modulo a prime, in the same form as a Formula.
+pub data Image { field: Field, numerator: List<Residue>, denominator: List<Residue> }
+
+// Returns none where the denominator is zero.
+pub fn Image.at(self, x: Residue) -> Residue? {
+  @field.div(
+    polynomial.value_at(@field, @numerator, x),
+    polynomial.value_at(@field, @denominator, x),
+  )
+}

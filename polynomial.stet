@@ -1,0 +1,49 @@
+// Polynomials modulo a prime. Item i of a list is the coefficient of x^i.
+
+import ./field { Field, Residue }
+
+pub fn value_at(field: Field, coefficients: [Residue], x: Residue) -> Residue {
+  var total = field.zero
+  for coefficient in reverse coefficients { total = field.add(field.mul(total, x), coefficient) }
+  total
+}
+
+// Works on all of the points side by side, so that no product has to wait for the one before it.
+pub fn values_at(field: Field, coefficients: [Residue], xs: [Residue]) -> List<Residue> {
+  var totals = List.filled(xs.size, field.zero)
+  for coefficient in reverse coefficients {
+    for i, x in xs { totals[i] = field.add(field.mul(totals[i], x), coefficient) }
+  }
+
+  totals
+}
+
+// Multiplies the polynomial by (x - root).
+pub fn add_root(field: Field, edit coefficients: List<Residue>, root: Residue) {
+  var lower = field.zero
+  for edit coefficient in coefficients {
+    (coefficient, lower) = (field.sub(lower, field.mul(coefficient, root)), coefficient)
+  }
+
+  if not lower.is_zero() { coefficients.push(lower) }
+}
+
+// Divides the polynomial by (x - root), which has to be a factor.
+pub fn remove_root(field: Field, edit coefficients: List<Residue>, root: Residue) {
+  var carry = coefficients.pop() else return
+  for i in reverse 0..coefficients.size {
+    (coefficients[i], carry) = (carry, field.add(field.mul(carry, root), coefficients[i]))
+  }
+
+  if not carry.is_zero() { panic("the polynomial doesn't have that root") }
+}
+
+// Adds factor * other to the total, and leaves no zeros at its end.
+pub fn add_multiple(field: Field, edit total: List<Residue>, other: [Residue], factor: Residue) {
+  total.grow_to(other.size, field.zero)
+  for i, coefficient in other {
+    total[i] = field.add(total[i], field.mul(coefficient, factor))
+  }
+
+  while total.last() == field.zero { _ = total.pop() }
+}
