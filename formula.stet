@@ -1,6 +1,8 @@
 // A ratio of polynomials with exact coefficients.
 
+import ./field { Field, Residue }
 import ./fraction { Fraction }
+import ./image { Image }
 
 // A ratio of two polynomials that share no factor. Item i of each list is the coefficient of x^i.
 // Neither list ends with a zero, so a numerator of zero is empty, and the denominator ends with 1.
@@ -34,6 +36,19 @@ pub fn Formula.text_in(self, parameter: Str) -> Text {
 // Returns the formula's exact value, or none where its denominator is zero.
 pub fn Formula.at(self, x: Fraction) -> Fraction? {
   polynomial_at(@numerator, x).div(polynomial_at(@denominator, x))
+}
+
+// Returns none if the field's prime divides the denominator of some coefficient.
+internal fn Formula.modulo(self, field: Field) -> Image? {
+  numerator = try polynomial_modulo(@numerator, field)
+  denominator = try polynomial_modulo(@denominator, field)
+  Image { field, numerator, denominator }
+}
+
+fn polynomial_modulo(coefficients: [Fraction], field: Field) -> List<Residue>? {
+  var residues = List<Residue>()
+  for coefficient in coefficients { residues.push(try coefficient.modulo(field)) }
+  residues
 }
 
 fn polynomial_at(coefficients: [Fraction], x: Fraction) -> Fraction {

@@ -13,3 +13,10 @@ pub fn Image.at(self, x: Residue) -> Residue? {
     polynomial.value_at(@field, @denominator, x),
   )
 }
+
+// The degrees of a ratio's two polynomials. That of the zero polynomial is -1.
+pub data Degrees { numerator: Int, denominator: Int }
+
+pub fn Image.degrees(self) -> Degrees {
+  Degrees { numerator: @numerator.size - 1, denominator: @denominator.size - 1 }
+}
