@@ -1,12 +1,100 @@
 // Recovers an exact ratio of polynomials from a calculation that can only be sampled modulo primes.
+//
+//     found = thiele.recover((field, x) => field.div(field.mul(x, x), field.add(x, field.one)))
+//     Console.print("{found.formula}, from {found.samples} samples")
 
 pub module
 
-import ./field
-import ./formula
-import ./fraction
+import ./budget
+import ./combination { Combination }
+import ./continued_fraction { ContinuedFraction }
+import ./field as fields
+import ./formula as formulas
+import ./fraction as fractions
+import ./image { Image }
+import ./sampler { Sampler }
 
-pub type Field = field.Field
-pub type Residue = field.Residue
-pub type Fraction = fraction.Fraction
-pub type Formula = formula.Formula
+pub type Positive = budget.Positive
+
+pub type Field = fields.Field
+pub type Residue = fields.Residue
+pub type Fraction = fractions.Fraction
+pub type Formula = formulas.Formula
+pub type Options = budget.Options
+pub type Budget = budget.Budget
+pub type Exhausted = budget.Exhausted
+
+pub data Recovery {
+  formula: Formula,
+  samples: Size,      // How many times the calculation was called.
+  skipped: Size,      // How many of those calls divided by zero.
+  primes: List<u64>,  // The primes that the formula was built from.
+  check_prime: u64,   // The prime that it was then checked under.
+  primes_set_aside: Size,
+}
+
+// Returns the formula that the calculation works out. The calculation is given a field and a value
+// of the parameter, and returns its answer in that field, or none if it has to divide by zero. It
+// has to be the same ratio of polynomials in every field, and so can't keep a Residue from one for
+// use in another. If it fails, that failure is passed on at once.
+pub fn recover<E>(
+  calculation: fn(Field, Residue) -> Residue? fails E,
+  options: Options = Options {},
+) -> Recovery fails Exhausted | E {
+  var sampler = Sampler.new(options), combination = Combination.new()
+  loop {
+    field = sampler.fresh_field()
+    if combination.candidate() is some(formula)
+        and passes_checks(formula, field, edit sampler, calculation) {
+      return Recovery {
+        formula,
+        samples: sampler.samples,
+        skipped: sampler.skipped,
+        primes: combination.primes,
+        check_prime: field.prime,
+        primes_set_aside: sampler.primes.size - combination.primes.size - 1,
+      }
+    }
+
+    // A prime that didn't confirm this candidate can still help to build the next.
+    if fit_image(field, edit sampler, calculation) is some(image) { combination.add(image) }
+  }
+}
+
+// Returns true if the formula matches the calculation at enough fresh points.
+fn passes_checks<E>(
+  formula: Formula,
+  field: Field,
+  edit sampler: Sampler,
+  calculation: fn(Field, Residue) -> Residue? fails E,
+) -> Bool fails Exhausted | E {
+  image = formula.modulo(field) else return false
+  for _ in 0..sampler.options.checks {
+    sample = sampler.fresh_sample(field, calculation) else return false
+    if image.at(sample.x) != sample.y { return false }
+  }
+
+  true
+}
+
+// Adds terms to a continued fraction until it predicts enough fresh samples in a row. Returns none
+// if the calculation can't be sampled under this prime.
+fn fit_image<E>(
+  field: Field,
+  edit sampler: Sampler,
+  calculation: fn(Field, Residue) -> Residue? fails E,
+) -> Image? fails Exhausted | E {
+  var fraction = ContinuedFraction.new(field), agreements = 0
+  while agreements < sampler.options.checks {
+    sample = try sampler.fresh_sample(field, calculation)
+    match fraction.fit(sample.x, sample.y) {
+      :already_agreed => agreements += 1
+      :term_added => agreements = 0
+    }
+
+    // Two polynomials of degree n never need more than 2n + 1 terms.
+    if fraction.size() > 2 * sampler.options.max_degree + 1 { fail sampler.exhausted(:degree) }
+  }
+
+  fraction.image()
+}

@@ -1,0 +1,30 @@
+// What a caller may set, and the failure when a budget runs out.
+
+pub type Positive = Int where it >= 1
+
+pub data Options {
+  // The most calls of the calculation, including those that divide by zero.
+  max_samples: Size = 1_000_000,
+  // The most primes, including the one for the final check. Each adds about 18 digits to the
+  // longest coefficient that can be found, counting both of its parts.
+  max_primes: Size = 256,
+  // The highest degree that either polynomial may have.
+  max_degree: Size = 1_000,
+  // How many fresh samples in a row have to agree, both to end a fit and to accept a formula.
+  checks: Positive = 2,
+  // A prime is set aside if the calculation divides by zero more than this many times in a row.
+  max_skips: Size = 32,
+  // Chooses the primes and the points. The same seed gives the same calls.
+  seed: u64 = 0,
+}
+
+pub type Budget = samples | primes | degree
+
+// No formula was found within a budget. `skipped` counts the samples that divided by zero.
+pub data Exhausted { budget: Budget, samples: Size, skipped: Size }
+
+pub Exhausted is Shown {
+  fn text(self) -> LogLine {
+    "no formula was found within max_{@budget.name}, after {@samples} samples, of which {@skipped} divided by zero"
+  }
+}

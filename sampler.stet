@@ -1,0 +1,68 @@
+// Chooses primes and points, calls the calculation, and keeps to the budgets for both.
+//
+// They're drawn at random so that no pattern in a formula, such as a pole at each small integer or
+// a coefficient near a power of two, makes an unlucky choice any likelier.
+
+import random
+import ./budget { Budget, Exhausted, Options }
+import ./field { Field, Residue }
+
+pub data Sample { x: Residue, y: Residue }
+
+pub type Sampler {
+  pub readonly options: Options,
+  pub readonly samples: Size = 0,
+  pub readonly skipped: Size = 0,
+  pub readonly primes: Set<u64> = Set(),
+  points: Set<u64> = Set(),  // The points that have been tried under the latest prime.
+  rng: random.Rng,
+}
+
+pub fn Sampler.new(options: Options) -> Sampler {
+  Sampler { options, rng: random.new(options.seed) }
+}
+
+pub fn Sampler.exhausted(self, budget: Budget) -> Exhausted {
+  Exhausted { budget, samples: @samples, skipped: @skipped }
+}
+
+// Moves on to a prime of 63 bits that hasn't been used.
+pub fn Sampler.fresh_field(edit self) -> Field {
+  if @primes.size >= @options.max_primes { fail @exhausted(:primes) }
+
+  loop {
+    field = Field.new((@rng.next() >> 2) | (1 << 62) | 1) else continue
+    if @primes.has(field.prime) { continue }
+    @primes.add(field.prime)
+    @points.clear()
+    return field
+  }
+}
+
+// Samples the calculation at a new point of the latest field, and skips points where it divides by
+// zero. Returns none if it keeps doing so, as it does if the prime divides one of its constants.
+pub fn Sampler.fresh_sample<E>(
+  edit self,
+  field: Field,
+  calculation: fn(Field, Residue) -> Residue? fails E,
+) -> Sample? fails Exhausted | E {
+  for _ in 0..=@options.max_skips {
+    if @samples >= @options.max_samples { fail @exhausted(:samples) }
+
+    x = @fresh_point(field)
+    @samples += 1
+    if calculation(field, x) is some(y) { return Sample { x, y } }
+    @skipped += 1
+  }
+
+  none
+}
+
+fn Sampler.fresh_point(edit self, field: Field) -> Residue {
+  loop {
+    point = u64(@rng.below(Int(field.prime)))
+    if @points.has(point) { continue }
+    @points.add(point)
+    return field.from_u64(point)
+  }
+}
