@@ -15,11 +15,17 @@ pub type Sampler {
   pub readonly skipped: Size = 0,
   pub readonly primes: Set<u64> = Set(),
   points: Set<u64> = Set(),  // The points that have been tried under the latest prime.
-  rng: random.Rng,
+  // With a stream each, a seed's primes don't depend on how many points a calculation takes.
+  prime_rng: random.Rng,
+  point_rng: random.Rng,
 }
 
 pub fn Sampler.new(options: Options) -> Sampler {
-  Sampler { options, rng: random.new(options.seed) }
+  Sampler {
+    options,
+    prime_rng: random.stream(options.seed, 0),
+    point_rng: random.stream(options.seed, 1),
+  }
 }
 
 pub fn Sampler.exhausted(self, budget: Budget) -> Exhausted {
@@ -31,7 +37,7 @@ pub fn Sampler.fresh_field(edit self) -> Field {
   if @primes.size >= @options.max_primes { fail @exhausted(:primes) }
 
   loop {
-    field = Field.new((@rng.next() >> 2) | (1 << 62) | 1) else continue
+    field = Field.new((@prime_rng.next() >> 2) | (1 << 62) | 1) else continue
     if @primes.has(field.prime) { continue }
     @primes.add(field.prime)
     @points.clear()
@@ -60,7 +66,7 @@ pub fn Sampler.fresh_sample<E>(
 
 fn Sampler.fresh_point(edit self, field: Field) -> Residue {
   loop {
-    point = u64(@rng.below(Int(field.prime)))
+    point = u64(@point_rng.below(Int(field.prime)))
     if @points.has(point) { continue }
     @points.add(point)
     return field.from_u64(point)

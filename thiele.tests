@@ -1,5 +1,5 @@
 import big { Integer }
-import ./helpers { integers, ratio }
+import ./tests/helpers { integers, ratio }
 
 fn recovered(top: [Int], bottom: [Int]) -> Text {
   "{recover((field, x) => ratio(integers(top), integers(bottom), field, x)).formula}"

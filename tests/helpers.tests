@@ -1,5 +1,5 @@
 import big { Integer }
-import ./field { Field, Residue }
+import thiele { Field, Residue }
 
 pub fn integers(numbers: [Int]) -> List<Integer> { numbers.map(Integer.from_int) }
 

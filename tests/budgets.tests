@@ -1,0 +1,79 @@
+import big { Integer }
+import thiele { Exhausted, Field, Options, Residue, recover }
+import ./helpers { integers, ratio }
+
+// It takes two primes to build, and a third to check.
+fn example(field: Field, x: Residue) -> Residue? {
+  ratio([Integer.from_int(3).pow(40), Integer.from_int(1)], integers([1, 1]), field, x)
+}
+
+test "each sample budget is either spent exactly or enough" {
+  for max_samples in 0..20 {
+    var calls = 0
+    found = recover(
+      (field, x) => {
+        calls += 1
+        example(field, x)
+      },
+      Options { max_samples },
+    ) catch e {
+      expect e == Exhausted { budget: :samples, samples: max_samples, skipped: 0 }
+      expect calls == max_samples and max_samples < 12
+      continue
+    }
+
+    expect found.samples == 12 and calls == 12 and max_samples >= 12
+  }
+}
+
+test "a right formula isn't returned if there's no prime left to check it" {
+  expect recover(example, Options { max_primes: 3 }) succeeds
+  max_primes = each(0..3)
+  expect recover(example, Options { max_primes }) fails Exhausted {
+    budget: :primes,
+    samples: 5 * max_primes,
+    skipped: 0,
+  }
+}
+
+fn powers(top: u64, bottom: u64, field: Field, x: Residue) -> Residue? {
+  field.div(field.pow(x, top), field.pow(field.add(x, field.one), bottom))
+}
+
+test "the degree budget is exact, for each of the two polynomials" {
+  (top, bottom, max_degree) = (each(0..5), each(0..5), each(0..5))
+  found = recover((field, x) => powers(u64(top), u64(bottom), field, x), Options {
+    max_degree,
+  }) catch e {
+    expect e.budget == :degree and max(top, bottom) > max_degree
+    return
+  }
+
+  expect max(top, bottom) <= max_degree
+  expect found.formula.numerator.size == top + 1 and found.formula.denominator.size == bottom + 1
+}
+
+test "a calculation that isn't a ratio of polynomials runs out of degree" {
+  expect recover((field, x) => field.pow(field.from_int(2), field.to_u64(x)), Options {
+    max_degree: 50,
+  }) fails Exhausted { budget: :degree, samples: 102, skipped: 0 }
+}
+
+test "a calculation that's different under each prime runs out of primes" {
+  expect recover((field, _) => field.from_u64(field.prime / 3 + field.prime.isqrt()), Options {
+    max_primes: 30,
+  }) fails Exhausted { budget: :primes, .. }
+}
+
+test "a calculation that always divides by zero says so" {
+  _ = recover((field, x) => field.div(x, field.zero), Options {
+    max_primes: 3,
+    max_skips: 4,
+  }) catch e {
+    expect "{e}"
+      == "no formula was found within max_primes, after 15 samples, of which 15 divided by zero"
+    return
+  }
+
+  expect false
+}

@@ -1,0 +1,101 @@
+// A random prime is almost never unlucky, so these build calculations around the primes that the
+// default seed is going to choose.
+
+import big { Integer }
+import thiele { Field, Options, Residue, recover }
+import ./helpers { integers, ratio }
+
+// The primes come from their own stream, so they're the same for every calculation.
+fn first_primes(count: Size) -> List<Int> {
+  var primes = List<Int>()
+  _ = recover(
+    (field, _) => {
+      primes.push_unique(Int(field.prime))
+      none
+    },
+    Options { max_primes: count },
+  ) catch _ {
+    return primes
+  }
+
+  panic("a calculation with no values has no formula")
+}
+
+type Trap = leading_top | leading_bottom | common_factor | zero_top | zero_bottom
+
+test "a prime that reduces the degree is set aside, wherever it comes" {
+  p = first_primes(3)[each(0..3)]
+  case: (List<Int>, List<Int>, Text) = match each(Trap.all) {
+    :leading_top => ([1, 1, p], [1, 1], "({p}*x^2 + x + 1) / (x + 1)")
+    :leading_bottom => ([1], [1, p], "(1/{p}) / (x + 1/{p})")
+    :common_factor => ([p + 1, 1], [1, 1], "(x + {p + 1}) / (x + 1)")
+    :zero_top => ([0, p], [1], "{p}*x")
+    :zero_bottom => ([0, 1], [p], "1/{p}*x")
+  }
+
+  (top, bottom, expected) = case
+  found = recover((field, x) => ratio(integers(top), integers(bottom), field, x))
+  expect "{found.formula}" == expected
+  expect not found.primes.has(u64(p))
+
+  // A long factor keeps the search going past the third prime.
+  long = Integer.from_int(2).pow(300)
+  scaled =
+    recover((field, x) => ratio(integers(top).map(n => n.mul(long)), integers(bottom), field, x))
+  expect scaled.formula.denominator == found.formula.denominator
+  expect scaled.formula.numerator == found.formula.numerator.map(n => n.mul(whole(long)))
+  expect not scaled.primes.has(u64(p)) and scaled.primes_set_aside == 1
+}
+
+fn whole(n: Integer) -> thiele.Fraction {
+  thiele.Fraction.new(n, Integer.from_int(1)) else panic("1 isn't zero")
+}
+
+test "two primes that each reduce a different polynomial are both set aside" {
+  [p, q] = first_primes(2) else panic("there are two")
+  found = recover((field, x) => ratio(integers([1, p]), integers([1, q]), field, x))
+  expect "{found.formula}" == "({p}/{q}*x + 1/{q}) / (x + 1/{q})"
+  expect found.primes_set_aside == 2
+}
+
+test "a short formula that's right for the first prime alone fails its check" {
+  p = first_primes(1)[0]
+  found = recover((field, x) => ratio(integers([p + 5, 1]), integers([1]), field, x))
+  expect "{found.formula}" == "x + {p + 5}"
+  expect found.primes.has(u64(p)) and found.primes_set_aside == 0
+}
+
+// It's x, but it can't be worked out modulo p.
+fn x_by_way_of(p: Int, field: Field, x: Residue) -> Residue? {
+  field.div(field.mul(x, field.from_int(p)), field.from_int(p))
+}
+
+test "a prime with no values doesn't count as a check" {
+  primes = first_primes(3)
+  found = recover((field, x) => x_by_way_of(primes[1], field, x))
+  expect "{found.formula}" == "x"
+  expect found.check_prime == u64(primes[2]) and found.primes_set_aside == 1
+}
+
+test "one mismatch among the checks is enough to refuse a prime's word" {
+  primes = first_primes(3)
+  wrong_call = each(1..=3)
+  var calls = 0
+  found = recover(
+    (field, x) => {
+      if field.prime != u64(primes[1]) { return x }
+      calls += 1
+      if calls == wrong_call { field.add(x, field.one) } else { x }
+    },
+    Options { checks: 3 },
+  )
+
+  expect "{found.formula}" == "x" and found.check_prime == u64(primes[2])
+}
+
+test "a prime that divides one of the candidate's denominators isn't used to check it" {
+  primes = first_primes(3)
+  found = recover((field, x) => ratio(integers([1]), integers([primes[2]]), field, x))
+  expect "{found.formula}" == "1/{primes[2]}"
+  expect found.primes.size == 2 and found.primes_set_aside == 1
+}
