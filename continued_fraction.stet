@@ -3,22 +3,41 @@
 //     a0 + (x - x0) / (a1 + (x - x1) / (a2 + ...))
 //
 // Each sample adds a term and leaves the others alone, so the degree needn't be known beforehand.
+//
+// That raises the two degrees in turn, which wastes up to half of the samples if they're far apart.
+// So when they're expected to be, the first few terms are turned upside down, which raises just
+// one.
 
 import ./field { Field, Residue }
-import ./image { Image }
+import ./image { Degrees, Image }
 import ./polynomial
 
-data Term { node: Residue, coefficient: Residue }
+// A term is `coefficient + (x - node) / the next term`, or 1 over that if it's inverted.
+data Term { node: Residue, coefficient: Residue, is_inverted: Bool }
 
-pub type ContinuedFraction { field: Field, terms: List<Term> }
+pub type ContinuedFraction { field: Field, expected: Degrees, terms: List<Term> }
 
 pub type Fit = already_agreed | term_added
 
-pub fn ContinuedFraction.new(field: Field) -> ContinuedFraction {
-  ContinuedFraction { field, terms: [] }
+// If the expected degrees are wrong, it only takes more samples.
+pub fn ContinuedFraction.new(field: Field, expected: Degrees) -> ContinuedFraction {
+  ContinuedFraction { field, expected, terms: [] }
 }
 
-pub fn ContinuedFraction.size(self) -> Size { @terms.size }
+pub fn ContinuedFraction.is_empty(self) -> Bool { @terms.is_empty() }
+
+// Two polynomials of degree n never need more than 2n + 1 terms, apart from inverted ones.
+pub fn ContinuedFraction.is_too_long_for(self, degree: Size) -> Bool {
+  @terms.size > 2 * degree + 1 + @degree_gap().abs()
+}
+
+fn ContinuedFraction.degree_gap(self) -> Int { max(@expected.numerator, 0) - @expected.denominator }
+
+// Inverting the first term swaps the two polynomials. Inverting a later one makes the term before
+// it a step of Newton's interpolation, `coefficient + (x - node) * rest`.
+fn ContinuedFraction.should_invert_next(self) -> Bool {
+  if @terms.is_empty() { @degree_gap() < 0 } else { @terms.size < @degree_gap().abs() }
+}
 
 // Adds a term for the sample, unless the fraction already has the value y at x. No earlier sample
 // may have had the same x.
@@ -28,19 +47,24 @@ pub fn ContinuedFraction.fit(edit self, x: Residue, y: Residue) -> Fit {
   field = @field
   var top = y, bottom = field.one
   for term in @terms {
+    if term.is_inverted { (top, bottom) = (bottom, top) }
     rest = field.sub(top, field.mul(term.coefficient, bottom))
     (top, bottom) = (field.mul(field.sub(x, term.node), bottom), rest)
   }
 
   // An infinite coefficient would add nothing to the fraction.
-  coefficient = field.div(top, bottom) else return :already_agreed
-  @terms.push(Term { node: x, coefficient })
+  if bottom.is_zero() { return :already_agreed }
+
+  is_inverted = @should_invert_next() and not top.is_zero()
+  if is_inverted { (top, bottom) = (bottom, top) }
+  coefficient = field.div(top, bottom) else panic("the bottom isn't zero")
+  @terms.push(Term { node: x, coefficient, is_inverted })
   :term_added
 }
 
 // Multiplies the fraction out, to a ratio in lowest terms.
 pub fn ContinuedFraction.image(self) -> Image {
-  require @size() > 0
+  require not @is_empty()
 
   field = @field
   var numerator: List<Residue> = [field.one], denominator = List<Residue>()
@@ -49,6 +73,7 @@ pub fn ContinuedFraction.image(self) -> Image {
     swap(edit numerator, edit denominator)
     polynomial.add_root(field, edit numerator, term.node)
     polynomial.add_multiple(field, edit numerator, denominator, term.coefficient)
+    if term.is_inverted { swap(edit numerator, edit denominator) }
   }
 
   // Each step's determinant is x - node, so those are the only factors that the two can share. And

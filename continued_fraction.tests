@@ -1,5 +1,7 @@
 import random
 
+const balanced = Degrees { numerator: 0, denominator: 0 }
+
 fn field_of(prime: u64) -> Field { Field.new(prime) else panic("{prime} is prime") }
 
 fn image_of(field: Field, numerator: [Int], denominator: [Int]) -> Image {
@@ -32,14 +34,28 @@ test "a ratio is found with as many terms as its degrees call for" {
     (image_of(field, [3], [1, 0, 0, 0, 1]), 9),
   )
 
-  fraction = fitted(ContinuedFraction.new(field), target)
+  fraction = fitted(ContinuedFraction.new(field, balanced), target)
   expect fraction.image() == target
-  expect fraction.size() == terms
+  expect fraction.terms.size == terms
+}
+
+test "whatever degrees are expected the ratio is found, and the right ones waste no term" {
+  field = field_of(9223372036854775783)
+  target = image_of(field, List.filled(each(0..6), 3), List.filled(each(0..5), 0) + [1])
+  if target.numerator.is_empty() and target.denominator.size > 1 { return }
+
+  expected = Degrees { numerator: each(-1..5), denominator: each(0..5) }
+  fraction = fitted(ContinuedFraction.new(field, expected), target)
+  expect fraction.image() == target
+  expect not fraction.is_too_long_for(max(target.numerator.size, target.denominator.size) - 1)
+  if expected == target.degrees() {
+    expect fraction.terms.size == max(target.numerator.size, 1) + target.denominator.size - 1
+  }
 }
 
 test "a factor that the two polynomials share is canceled" {
   field = field_of(9223372036854775783)
-  fraction = fitted(ContinuedFraction.new(field), image_of(field, [-2, 0, 2], [3, -6, 3]))
+  fraction = fitted(ContinuedFraction.new(field, balanced), image_of(field, [-2, 0, 2], [3, -6, 3]))
   two_thirds = field.div(field.from_int(2), field.from_int(3)) else panic("3 isn't zero")
   expect fraction.image().numerator == [two_thirds, two_thirds]
   expect fraction.image().denominator == [field.from_int(-1), field.one]
@@ -69,8 +85,13 @@ fn share_a_factor(image: Image) -> Bool {
 // ratio of the fraction's degrees can reach.
 test "every table of five values modulo 7 gives a reduced ratio" {
   field = field_of(7)
+  expected = each(
+    balanced,
+    Degrees { numerator: 3, denominator: 0 },
+    Degrees { numerator: 0, denominator: 3 },
+  )
   for digits in 0..7.pow(5) {
-    var fraction = ContinuedFraction.new(field), nodes = List<(Residue, Residue)>()
+    var fraction = ContinuedFraction.new(field, expected), nodes = List<(Residue, Residue)>()
     for i in 0..5 {
       (x, y) = (field.from_int(i), field.from_int(digits / 7.pow(i)))
       if fraction.fit(x, y) is :term_added {
@@ -85,6 +106,7 @@ test "every table of five values modulo 7 gives a reduced ratio" {
 
     // Each node that's missed has cost a factor.
     missed = nodes.count(((x, y)) => image.at(x) != y)
-    expect image.denominator.size - 1 + missed <= (nodes.size - 1) / 2
+    most = if expected == balanced { (nodes.size - 1) / 2 } else { nodes.size - 1 }
+    expect image.denominator.size - 1 + missed <= most
   }
 }

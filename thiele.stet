@@ -11,7 +11,7 @@ import ./continued_fraction { ContinuedFraction }
 import ./field as fields
 import ./formula as formulas
 import ./fraction as fractions
-import ./image { Image }
+import ./image { Degrees, Image }
 import ./sampler { Sampler }
 
 pub type Positive = budget.Positive
@@ -57,7 +57,9 @@ pub fn recover<E>(
     }
 
     // A prime that didn't confirm this candidate can still help to build the next.
-    if fit_image(field, edit sampler, calculation) is some(image) { combination.add(image) }
+    if fit_image(field, combination.degrees, edit sampler, calculation) is some(image) {
+      combination.add(image)
+    }
   }
 }
 
@@ -81,10 +83,12 @@ fn passes_checks<E>(
 // if the calculation can't be sampled under this prime.
 fn fit_image<E>(
   field: Field,
+  expected: Degrees,
   edit sampler: Sampler,
   calculation: fn(Field, Residue) -> Residue? fails E,
 ) -> Image? fails Exhausted | E {
-  var fraction = ContinuedFraction.new(field), agreements = 0
+  max_degree = sampler.options.max_degree
+  var fraction = ContinuedFraction.new(field, expected), agreements = 0
   while agreements < sampler.options.checks {
     sample = try sampler.fresh_sample(field, calculation)
     match fraction.fit(sample.x, sample.y) {
@@ -92,9 +96,11 @@ fn fit_image<E>(
       :term_added => agreements = 0
     }
 
-    // Two polynomials of degree n never need more than 2n + 1 terms.
-    if fraction.size() > 2 * sampler.options.max_degree + 1 { fail sampler.exhausted(:degree) }
+    if fraction.is_too_long_for(max_degree) { fail sampler.exhausted(:degree) }
   }
 
-  fraction.image()
+  image = fraction.image()
+  degrees = image.degrees()
+  if max(degrees.numerator, degrees.denominator) > max_degree { fail sampler.exhausted(:degree) }
+  image
 }

@@ -81,3 +81,12 @@ test "the calculation's own failure is passed on at once" {
 
   expect calls == 3
 }
+
+test "after the first prime, a lopsided formula takes one sample for each unknown coefficient" {
+  long = [Integer.from_int(3).pow(70)] + integers(List.filled(20, 1))
+  short = integers([2, 1])
+  (top, bottom, first_terms) = each((long, short, 40), (short, long, 41))
+  found = recover((field, x) => ratio(top, bottom, field, x))
+  expect found.primes.size == 3
+  expect found.samples == (first_terms + 2) + 2 * (22 + 2) + 2
+}

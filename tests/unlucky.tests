@@ -99,3 +99,15 @@ test "a prime that divides one of the candidate's denominators isn't used to che
   expect "{found.formula}" == "1/{primes[2]}"
   expect found.primes.size == 2 and found.primes_set_aside == 1
 }
+
+test "the degree budget holds when the first prime hides the degree" {
+  p = first_primes(1)[0]
+  top = integers([1, 1, 1, 1, p])
+  expect recover((field, x) => ratio(top, integers([1]), field, x), Options {
+    max_degree: 4,
+  }) succeeds
+
+  expect recover((field, x) => ratio(top, integers([1]), field, x), Options {
+    max_degree: 3,
+  }) fails thiele.Exhausted { budget: :degree, .. }
+}
