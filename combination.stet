@@ -16,7 +16,11 @@ pub type Combination {
   stuck_at: Size,         // The coefficient that last failed to give a fraction.
 }
 
-pub fn Combination.new() -> Combination { empty(Degrees { numerator: -1, denominator: 0 }) }
+pub fn Combination.new() -> Combination {
+  claim result.primes.is_empty()
+
+  empty(Degrees { numerator: -1, denominator: 0 })
+}
 
 fn empty(degrees: Degrees) -> Combination {
   remainders = List.filled(degrees.numerator + degrees.denominator + 2, Nat.zero())
@@ -27,6 +31,25 @@ fn empty(degrees: Degrees) -> Combination {
 // or gives the two polynomials a common factor, but it can't raise one. So an image is set aside as
 // soon as any other has a higher degree.
 pub fn Combination.add(edit self, image: Image) {
+  spec top = image.numerator.size - 1
+  spec bottom = image.denominator.size - 1
+
+  claim @degrees.numerator == max(old @degrees.numerator, top)
+  claim @degrees.denominator == max(old @degrees.denominator, bottom)
+
+  spec kept = if top > old @degrees.numerator or bottom > old @degrees.denominator {
+    []
+  } else {
+    old @primes
+  }
+
+  claim @primes
+    == if top < old @degrees.numerator or bottom < old @degrees.denominator {
+      kept
+    } else {
+      kept + [image.field.prime]
+    }
+
   degrees = image.degrees()
   highest = Degrees {
     numerator: max(@degrees.numerator, degrees.numerator),
@@ -54,6 +77,8 @@ fn Combination.merge(edit self, image: Image) {
 // Returns a formula that has all of the combined images, or none if more primes are needed. It's
 // reduced, since a common factor would show in each image. It's only a guess until it's checked.
 pub fn Combination.candidate(edit self) -> Formula? {
+  claim @primes == old @primes and @degrees == old @degrees
+
   if @primes.is_empty() { return none }
 
   // Starting where the last try stopped means that most tries only lift one coefficient.

@@ -19,6 +19,7 @@ pub type Sampler {
   prime_rng: random.Rng,
   point_rng: random.Rng,
 }
+  claim @samples <= @options.max_samples and @primes.size <= @options.max_primes
 
 pub fn Sampler.new(options: Options) -> Sampler {
   Sampler {
@@ -34,6 +35,13 @@ pub fn Sampler.exhausted(self, budget: Budget) -> Exhausted {
 
 // Moves on to a prime of 63 bits that hasn't been used.
 pub fn Sampler.fresh_field(edit self) -> Field {
+  claim fails == (old @primes.size == old @options.max_primes)
+  claim if succeeds {
+    not (old @primes).has(result.prime) and @primes.has(result.prime)
+  }
+
+  claim every prime in old @primes { @primes.has(prime) }
+
   if @primes.size >= @options.max_primes { fail @exhausted(:primes) }
 
   loop {

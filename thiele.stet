@@ -41,8 +41,20 @@ pub fn recover<E>(
   calculation: fn(Field, Residue) -> Residue? fails E,
   options: Options = Options {},
 ) -> Recovery fails Exhausted | E {
+  claim if succeeds {
+    last passes_checks(formula, field, _, _) returned true
+      and formula == result.formula
+      and field.prime == result.check_prime
+  } except [calculation]
+
+  claim if succeeds { not result.primes.has(result.check_prime) }
+  claim if succeeds { result.samples <= options.max_samples }
+
   var sampler = Sampler.new(options), combination = Combination.new()
   loop {
+    invariant sampler.options == options
+    invariant every prime in combination.primes { sampler.primes.has(prime) }
+
     field = sampler.fresh_field()
     if combination.candidate() is some(formula)
         and passes_checks(formula, field, edit sampler, calculation) {
