@@ -14,13 +14,12 @@ import ./fraction as fractions
 import ./image { Degrees, Image }
 import ./sampler { Sampler }
 
-pub type Positive = budget.Positive
-
 pub type Field = fields.Field
 pub type Residue = fields.Residue
 pub type Fraction = fractions.Fraction
 pub type Formula = formulas.Formula
 pub type Options = budget.Options
+pub type Positive = budget.Positive
 pub type Budget = budget.Budget
 pub type Exhausted = budget.Exhausted
 
@@ -82,6 +81,16 @@ fn passes_checks<E>(
   edit sampler: Sampler,
   calculation: fn(Field, Residue) -> Residue? fails E,
 ) -> Bool fails Exhausted | E {
+  claim if succeeds and result {
+    Sampler.fresh_sample.calls.size == old sampler.options.checks
+      and every Sampler.fresh_sample(_, sampled, _) returned answer {
+        sampled == field
+          and answer is some(sample)
+          and formula.modulo(field) is some(image)
+          and image.at(sample.x) == sample.y
+      }
+  } except [calculation]
+
   image = formula.modulo(field) else return false
   for _ in 0..sampler.options.checks {
     sample = sampler.fresh_sample(field, calculation) else return false
