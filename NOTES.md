@@ -16,3 +16,9 @@
 5. My budgets are never overspent, and when one runs out I get a failure and not a guess.
 6. The number of samples that I'm told is the number of times that my calculation was called, and
    the calls stop once the fresh checks agree.
+
+## Other rules
+- A prime that fails to confirm a formula goes on to help build the next one.
+- A prime counts as set aside if it neither built the formula nor confirmed it.
+- A calculation that always divides by zero runs out of primes, and the failure says that every
+  sample was skipped.

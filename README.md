@@ -1,3 +1,89 @@
 # thiele
 
 Recovers an exact ratio of polynomials from a calculation that can only be sampled modulo primes.
+
+Suppose that an elimination ends in a simple formula in one parameter, but the expressions on the
+way are too large to keep. Write it on word-sized remainders instead. This package samples it, fits
+a continued fraction by Thiele's method, combines several primes into exact fractions, and checks
+the formula under one more prime.
+
+Add the package with `stet add PATH_TO_THIS_FOLDER local/thiele`, and then:
+
+```stet
+import local/thiele { Field, Residue }
+
+// 1 + x/2 + 1/(3x - 1). Each `try` gives up on a point where it would divide by zero.
+fn calculation(field: Field, x: Residue) -> Residue? {
+  half = try field.div(x, field.from_int(2))
+  pole = try field.inverse(field.sub(field.mul(field.from_int(3), x), field.one))
+  field.add(field.one, field.add(half, pole))
+}
+
+fn main() {
+  found = thiele.recover(calculation)
+  Console.print("{found.formula}")  // (1/2*x^2 + 5/6*x) / (x - 1/3)
+  Console.print("{found.samples} samples")  // 8 samples
+}
+```
+
+demo/main.stet is a forecaster's elimination on twelve equations. Build it with
+`stet build demo/main.stet -o tmp/demo`, and run `tmp/demo`.
+
+## Writing the calculation
+A `Field` has `zero`, `one`, `add`, `sub`, `neg`, `mul`, `pow`, `div` and `inverse`, and the last
+two return none for a division by zero. Bring constants in with `from_int`, `from_u64`, `from_nat`,
+`from_integer` or `Fraction.modulo`. For arithmetic of your own there are `prime` and `to_u64`.
+
+- The calculation has to be the same ratio of polynomials under every prime.
+- A `Residue` only has a meaning in the field that made it. If you keep constants between calls,
+  make them again when `field.prime` changes.
+- It may be a closure, and it may fail. Its failure ends the search and is passed on to you.
+
+## What you get
+`recover` returns the `formula`, the number of `samples`, how many of those were `skipped`, the
+`primes` that built the formula, the `check_prime` and the number of `primes_set_aside`.
+
+A formula's `numerator` and `denominator` are lists of `Fraction`s, from the constant term up. They
+share no factor, and the denominator's last coefficient is 1. `formula.at(x)` is its exact value,
+and `formula.text_in("p")` writes it with another name for the parameter.
+
+The check is by sampling. A wrong formula can pass it, if the random 63-bit prime divides the error
+or every point is one of the error's roots. That's vanishingly unlikely unless the calculation was
+built around the seed's primes, so if you don't trust its author, pass a random seed.
+
+## Budgets
+Pass options as in `thiele.recover(calculation, thiele.Options { max_degree: 50 })`. If one of the
+first three runs out, `recover` fails with `Exhausted`, which names it and counts the samples.
+
+| Option | Default | Meaning |
+|-|-|-|
+| `max_samples` | 1,000,000 | Calls of the calculation |
+| `max_primes` | 256 | Primes of all kinds. Each adds about 18 digits to the longest coefficient, counting both of its parts |
+| `max_degree` | 1,000 | The degree of either polynomial |
+| `checks` | 2 | Fresh samples in a row that have to agree, to end a fit and to accept a formula |
+| `max_skips` | 32 | Divisions by zero in a row that are put up with before the prime is set aside |
+| `seed` | 0 | Chooses the primes and the points |
+
+Each prime takes about one sample for each coefficient, though the first takes twice the higher
+degree. These times are from bench/main.stet on one core, and include its calculation.
+
+| Degrees | Bits in each part of a coefficient | Samples | Primes | Time |
+|-|-|-|-|-|
+| 2 and 2 | 8 | 9 | 1 | 0.05 ms |
+| 20 and 20 | 320 | 475 | 11 | 1.2 ms |
+| 100 and 100 | 7,840 | 51,158 | 252 | 0.6 s |
+| 1,000 and 1,000 | 7,840 | 504,758 | 252 | 14 s |
+
+## What's proved
+- A formula is returned only if it has just matched `checks` samples in a row, under a prime that
+  isn't among the `primes` that built it. Working out the formula's value for that comparison, and
+  that the points are fresh, are only tested.
+- When a prime's fit is combined, the prime is kept exactly if neither of its degrees is below an
+  earlier prime's. The earlier primes are dropped exactly if it has a higher degree.
+- The counts of samples and primes never pass their budgets. That each call is counted is only
+  tested.
+
+The rest is only tested: the modular arithmetic and the search for fractions against plain versions,
+and that the formula is found, exact and reduced against generated formulas whose answer is known.
+So are skipped points, early stopping and the degree budget. Overflows and indexes that aren't
+proved safe are checked at run time.
