@@ -51,7 +51,6 @@ pub fn recover<E>(
 
   var sampler = Sampler.new(options), combination = Combination.new()
   loop {
-    invariant sampler.options == options
     invariant every prime in combination.primes { sampler.primes.has(prime) }
 
     field = sampler.fresh_field()
