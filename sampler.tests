@@ -16,3 +16,58 @@ test "a prime that's drawn again is passed over" {
   sampler.prime_rng = start
   expect sampler.fresh_field().prime != first.prime
 }
+
+fn first_primes(seed: u64, count: Size) -> List<u64> {
+  var sampler = Sampler.new(Options { max_primes: count, seed }), primes = List<u64>()
+  for _ in 0..count { primes.push(sampler.fresh_field().prime) }
+  primes
+}
+
+// The field is the same for every seed, so only the points' own stream can make them differ.
+fn first_points(seed: u64, field: Field, count: Size) -> List<u64> {
+  var sampler = Sampler.new(Options { seed }), points = List<u64>()
+  for _ in 0..count {
+    sample = sampler.fresh_sample(field, (_, x) => x) else panic("it never divides by zero")
+    points.push(field.to_u64(sample.x))
+  }
+
+  points
+}
+
+fn largest_field() -> Field { Field.new(9223372036854775783) else panic("it's prime") }
+
+test "every bit of the seed changes the primes and the points" (seed: u64) {
+  field = largest_field()
+  var primes = Set.of(first_primes(seed, 2)), points = Set.of(first_points(seed, field, 2))
+  for bit in 0..64 {
+    other = seed ^ (u64(1) << bit)
+    primes.extend(first_primes(other, 2))
+    points.extend(first_points(other, field, 2))
+  }
+
+  expect primes.size == 2 * 65 and points.size == 2 * 65
+}
+
+// An even draw of 1,024 numbers puts 512 on each side, give or take 16. This allows eight times
+// that.
+fn is_about_half(numbers: [u64], is_counted: fn(u64) -> Bool) -> Bool {
+  require numbers.size == 1024
+
+  384 <= numbers.count(is_counted) <= 640
+}
+
+test "the points are spread over the whole field" (seed: u64) {
+  field = largest_field()
+  points = first_points(seed, field, 1024)
+  for bit in 0..63 {
+    expect is_about_half(points, point => (point >> bit) & 1 == 1)
+  }
+}
+
+test "the primes are spread over all of those with 63 bits" {
+  primes = first_primes(each(0, 1, u64.max_value()), 1024)
+  expect primes.all(prime => prime.bit_width() == 63)
+  for bit in 1..62 {
+    expect is_about_half(primes, prime => (prime >> bit) & 1 == 1)
+  }
+}
