@@ -63,3 +63,18 @@ test "composites that fool weaker tests are refused, and so is a prime that's to
 test "a composite that divides a witness is refused" {
   expect Field.new(each(u64(73 * 193), 407521 * 73, 299210837 * 193)) is none
 }
+
+// These were found by a search among the products p * (2p - 1). Each fools all the other witnesses.
+test "every witness is needed to refuse some composite" {
+  (witness, p): (u64, u64) = each(
+    (2, 980071),
+    (325, 840181),
+    (9375, 14891917),
+    (28178, 1473421),
+    (450775, 1660921),
+    (9780504, 58972861),
+    (1795265022, 7332421),
+  )
+
+  expect witnesses.has(witness) and Field.new(p * (2 * p - 1)) is none
+}
