@@ -77,3 +77,54 @@ test "a calculation that always divides by zero says so" {
 
   expect false
 }
+
+test "the defaults are the ones that README.md gives" {
+  expect Options {} == Options {
+    max_samples: 1_000_000,
+    max_primes: 256,
+    max_degree: 1_000,
+    checks: 2,
+    max_skips: 32,
+    seed: 0,
+  }
+}
+
+test "a call with no options keeps to the defaults" {
+  expect recover((_, _) => none) fails Exhausted {
+    budget: :primes,
+    samples: 256 * 33,
+    skipped: 256 * 33,
+  }
+
+  expect recover((field, x) => field.pow(x, 1000)) succeeds
+  expect recover((field, x) => field.pow(x, 1001)) fails Exhausted { budget: :degree, .. }
+}
+
+test "a run of skips sets a prime aside only if it's longer than max_skips" {
+  (max_skips, run) = (each(0..4), each(0..5))
+  var calls = 0
+  found = recover(
+    (_, x) => {
+      calls += 1
+      if 1 < calls <= 1 + run { none } else { x }
+    },
+    Options { max_skips },
+  )
+
+  expect "{found.formula}" == "x" and found.skipped == run
+  expect found.primes_set_aside == run / (max_skips + 1)
+}
+
+test "skipped points are spent from the sample budget" {
+  max_samples = each(0..10)
+  var calls = 0
+  expect recover(
+    (_, _) => {
+      calls += 1
+      none
+    },
+    Options { max_samples, max_skips: 3 },
+  ) fails Exhausted { budget: :samples, samples: max_samples, skipped: max_samples }
+
+  expect calls == max_samples
+}
