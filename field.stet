@@ -1,6 +1,9 @@
 // Arithmetic on remainders modulo a prime that fits in a word.
 
+part proofs/field
+
 import big
+import ./congruence { congruent }
 
 // A remainder modulo some Field's prime. It only has a meaning in the Field that made it.
 //
@@ -19,6 +22,33 @@ pub type Field {
   pub readonly zero: Residue,
   pub readonly one: Residue,
 } where 3 <= prime < 1 << 63
+  claim @prime * @prime_inverse % (1 << 64) == 1
+  claim @has(@zero) and @has(@one) and @has(@scale)
+  claim @value(@zero) == 0 and @value(@one) == 1 and @stands_for(@scale, 1 << 64)
+
+// The plain number that a residue stands for, which is what `to_u64` returns.
+pub spec fn Field.value(self, a: Residue) -> Int {
+  opaque
+
+  unscaled(a.scaled, @prime, @prime_inverse)
+}
+
+// True if the residue is the remainder of n.
+pub spec fn Field.stands_for(self, a: Residue, n: Int) -> Bool { congruent(@value(a), n, @prime) }
+
+// True of each residue that this field makes from its own. One from another field may be too large.
+pub spec fn Field.has(self, a: Residue) -> Bool { a.scaled < @prime }
+
+// Within a field, `==` and `is_zero` go by the value.
+pub proof fn Field.compares_values(self, a: Residue, b: Residue) {
+  require @has(a), @has(b)
+  claim (a == b) == (@value(a) == @value(b))
+  claim a.is_zero() == (@value(a) == 0)
+
+  equal_if_same_value(self, a, b)
+  equal_if_same_value(self, a, @zero)
+  zero_is_zero(self)
+}
 
 // Returns none unless the number is an odd prime below 2^63.
 pub fn Field.new(prime: u64) -> Field? {
@@ -28,12 +58,17 @@ pub fn Field.new(prime: u64) -> Field? {
 
   // An odd number is its own inverse modulo 8, and each of Newton's steps doubles the good bits.
   var prime_inverse = prime
-  for _ in 0..5 {
+  proof own_inverse(prime)
+  for step in 0..5 {
+    invariant (prime * prime_inverse - 1) % good_bits_modulus(step) == 0
+
+    proof newton_step(prime, prime_inverse, step)
     prime_inverse = prime_inverse *% (2 -% prime *% prime_inverse)
   }
 
   (_, one) = u64(1).div_wide(0, prime)
   (_, scale) = one.div_wide(0, prime)
+  proof constants(prime, prime_inverse, one, scale)
   field = Field {
     prime,
     prime_inverse,
@@ -45,7 +80,13 @@ pub fn Field.new(prime: u64) -> Field? {
   if witnesses.all(witness => field.passes_miller_rabin(witness)) { field } else { none }
 }
 
-pub fn Field.from_u64(self, n: u64) -> Residue { @scaled_product(n, @scale) }
+pub fn Field.from_u64(self, n: u64) -> Residue {
+  claim @has(result) and @stands_for(result, n)
+
+  residue = @scaled_product(n, @scale)
+  proof scaled_number(self, residue, n)
+  residue
+}
 
 pub fn Field.from_int(self, n: Int) -> Residue {
   if n >= 0 { @from_u64(u64(n)) } else { @neg(@from_u64(u64(-i128(n)))) }
@@ -63,18 +104,47 @@ pub fn Field.from_integer(self, n: big.Integer) -> Residue {
 }
 
 // Returns the remainder as a plain number, from 0 to prime - 1.
-pub fn Field.to_u64(self, a: Residue) -> u64 { @scaled_product(1, a).scaled }
+pub fn Field.to_u64(self, a: Residue) -> u64 {
+  claim result == @value(a) and result < @prime
+
+  plain = @scaled_product(1, a).scaled
+  proof scaled_value(self, a)
+  proof congruence.equal_if_small(plain, @value(a), @prime)
+  plain
+}
 
 pub fn Field.add(self, a: Residue, b: Residue) -> Residue {
+  claim @stands_for(result, @value(a) + @value(b))
+  claim if @has(a) and @has(b) { @has(result) }
+
+  proof scaled_sums(self, a, b)
   sum = a.scaled + b.scaled
   Residue { scaled: if sum >= @prime { sum - @prime } else { sum } }
 }
 
-pub fn Field.sub(self, a: Residue, b: Residue) -> Residue { @difference(a.scaled, b.scaled) }
+pub fn Field.sub(self, a: Residue, b: Residue) -> Residue {
+  claim @stands_for(result, @value(a) - @value(b))
+  claim if @has(a) and @has(b) { @has(result) }
 
-pub fn Field.neg(self, a: Residue) -> Residue { @sub(@zero, a) }
+  proof scaled_sums(self, a, b)
+  @difference(a.scaled, b.scaled)
+}
 
-pub fn Field.mul(self, a: Residue, b: Residue) -> Residue { @scaled_product(a.scaled, b) }
+pub fn Field.neg(self, a: Residue) -> Residue {
+  claim @stands_for(result, -@value(a))
+  claim if @has(a) { @has(result) }
+
+  @sub(@zero, a)
+}
+
+pub fn Field.mul(self, a: Residue, b: Residue) -> Residue {
+  claim @stands_for(result, @value(a) * @value(b))
+  claim if @has(b) { @has(result) }
+
+  product = @scaled_product(a.scaled, b)
+  proof scaled_factor(self, product, a, @value(b))
+  product
+}
 
 // Returns none if b is zero.
 pub fn Field.div(self, a: Residue, b: Residue) -> Residue? { @mul(a, try @inverse(b)) }
@@ -107,12 +177,20 @@ pub fn Field.pow(self, base: Residue, exponent: u64) -> Residue {
 // Montgomery's reduction of a * b. It subtracts the multiple of the prime that has the same low
 // word, which leaves just the difference of the high words.
 fn Field.scaled_product(self, a: u64, b: Residue) -> Residue {
+  claim congruent(result.scaled, a * @value(b), @prime)
+  claim if @has(b) or a == 1 { @has(result) }
+
   multiple = a *% b.scaled *% @prime_inverse
-  @difference(a.mul_high(b.scaled), multiple.mul_high(@prime))
+  product = @difference(a.mul_high(b.scaled), multiple.mul_high(@prime))
+  proof reduction(self, a, b, multiple, product.scaled)
+  product
 }
 
 // If a is less than b then a - b wraps around, and adding the prime wraps it back.
 fn Field.difference(self, a: u64, b: u64) -> Residue {
+  proved require b < 1 << 63
+  claim result.scaled == if a < b { a - b + @prime } else { a - b }
+
   Residue { scaled: a -% b +% (if a < b { @prime } else { 0 }) }
 }
 
