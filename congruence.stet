@@ -9,6 +9,18 @@ pub spec fn congruent(a: Int, b: Int, modulus: Int) -> Bool {
   modulus > 0 and (a - b) % modulus == 0
 }
 
+// True if n can be divided by. Under a prime, that's any n that isn't a multiple of it.
+pub spec fn has_inverse(n: Int, modulus: Int) -> Bool {
+  opaque
+
+  any inverse in 0..modulus { congruent(inverse * n, 1, modulus) }
+}
+
+// True if the quotient is the remainder of the fraction top / bottom.
+pub spec fn is_quotient(quotient: Int, top: Int, bottom: Int, modulus: Int) -> Bool {
+  has_inverse(bottom, modulus) and congruent(quotient * bottom, top, modulus)
+}
+
 pub proof fn by_multiple(a: Int, b: Int, multiple: Int, modulus: Int) {
   require modulus > 0, a - b == multiple * modulus
   claim congruent(a, b, modulus)
@@ -80,4 +92,14 @@ pub proof fn multiplied(a: Int, b: Int, c: Int, d: Int, modulus: Int) {
 pub proof fn equal_if_small(a: Int, b: Int, modulus: Int) {
   require congruent(a, b, modulus), 0 <= a < modulus, 0 <= b < modulus
   claim a == b
+}
+
+pub proof fn times_inverse(quotient: Int, top: Int, bottom: Int, inverse: Int, modulus: Int) {
+  require 0 <= inverse < modulus, congruent(inverse * bottom, 1, modulus)
+  require congruent(quotient, top * inverse, modulus)
+  claim is_quotient(quotient, top, bottom, modulus)
+
+  scaled(quotient, top * inverse, bottom, modulus)
+  scaled(inverse * bottom, 1, top, modulus)
+  chained(quotient * bottom, top * inverse * bottom, top, modulus)
 }

@@ -3,7 +3,7 @@
 part proofs/field
 
 import big
-import ./congruence { congruent }
+import ./congruence { congruent, is_quotient }
 
 // A remainder modulo some Field's prime. It only has a meaning in the Field that made it.
 //
@@ -89,16 +89,33 @@ pub fn Field.from_u64(self, n: u64) -> Residue {
 }
 
 pub fn Field.from_int(self, n: Int) -> Residue {
+  claim @has(result) and @stands_for(result, n)
+
+  proof negation(self, -n)
   if n >= 0 { @from_u64(u64(n)) } else { @neg(@from_u64(u64(-i128(n)))) }
 }
 
 pub fn Field.from_nat(self, n: big.Nat) -> Residue {
+  claim @has(result) and @stands_for(result, n.value())
+
   var total = @zero
-  for limb in reverse n.limbs { total = @add(@mul(total, @scale), @from_u64(limb)) }
+  proof congruence.to_itself(0, @prime)
+  for i, limb in reverse n.limbs {
+    invariant @has(total) and @stands_for(total, big.limbs_value(n.limbs[i..]))
+
+    spec before = total
+    spec high = big.limbs_value(n.limbs[i + 1..])
+    total = @add(@mul(total, @scale), @from_u64(limb))
+    proof @horner_step(before, high, @scale, 1 << 64, @from_u64(limb), limb)
+  }
+
   total
 }
 
 pub fn Field.from_integer(self, n: big.Integer) -> Residue {
+  claim @has(result) and @stands_for(result, n.value())
+
+  proof negation(self, n.magnitude.value())
   magnitude = @from_nat(n.magnitude)
   if n.negative { @neg(magnitude) } else { magnitude }
 }
@@ -147,26 +164,82 @@ pub fn Field.mul(self, a: Residue, b: Residue) -> Residue {
 }
 
 // Returns none if b is zero.
-pub fn Field.div(self, a: Residue, b: Residue) -> Residue? { @mul(a, try @inverse(b)) }
+pub fn Field.div(self, a: Residue, b: Residue) -> Residue? {
+  claim (result is none) == (@value(b) == 0)
+  claim if result is some(quotient) {
+    @has(quotient) and is_quotient(@value(quotient), @value(a), @value(b), @prime)
+  }
+
+  inverse = try @inverse(b)
+  proof scaled_value(self, inverse)
+  proof congruence.times_inverse(
+    @value(@mul(a, inverse)),
+    @value(a),
+    @value(b),
+    @value(inverse),
+    @prime,
+  )
+  @mul(a, inverse)
+}
 
 // Returns 1 / a, or none if a is zero.
 pub fn Field.inverse(self, a: Residue) -> Residue? {
-  if a.is_zero() { return none }
+  claim (result is none) == (@value(a) == 0)
+  claim if result is some(inverse) {
+    @has(inverse) and congruent(@value(inverse) * @value(a), 1, @prime)
+  }
+
+  plain = @to_u64(a)
+  if plain == 0 { return none }
 
   // This is Euclid's algorithm. Each remainder is its factor times a, modulo the prime.
-  var previous = @prime, current = @to_u64(a), previous_factor = 0, factor = 1
+  var previous = @prime, current = plain, previous_factor = 0, factor = 1
+  proof congruence.to_itself(plain, @prime)
+  proof congruence.by_multiple(0, @prime, -1, @prime)
   while current > 1 {
+    invariant congruent(previous_factor * plain, previous, @prime)
+    invariant congruent(factor * plain, current, @prime)
+
     quotient = Int(previous / current)
+    proof congruence.scaled(factor * plain, current, quotient, @prime)
+    proof congruence.added(
+      previous_factor * plain,
+      previous,
+      factor * plain * quotient,
+      current * quotient,
+      @prime,
+    )
     (previous, current) = (current, previous % current)
     (previous_factor, factor) = (factor, previous_factor - quotient * factor)
   }
 
-  @from_int(factor)
+  if current == 0 { panic("a prime shares no factor with a smaller number") }
+
+  inverse = @from_int(factor)
+  proof congruence.scaled(@value(inverse), factor, plain, @prime)
+  proof congruence.chained(@value(inverse) * plain, factor * plain, 1, @prime)
+  inverse
 }
 
 pub fn Field.pow(self, base: Residue, exponent: u64) -> Residue {
+  claim if @has(base) { @has(result) }
+  claim @stands_for(result, @value(base).power(exponent))
+
   var power = @one, square = base
+  proof congruence.to_itself(1, @prime)
+  proof congruence.to_itself(@value(base), @prime)
   for bit in 0..exponent.bit_width() {
+    invariant if @has(base) { @has(power) and @has(square) }
+    invariant @stands_for(square, @value(base).power(1 << bit))
+    invariant @stands_for(power, @value(base).power(exponent % (1 << bit)))
+
+    prove exponent % (1 << (bit + 1))
+        == exponent % (1 << bit) + ((exponent >> bit) & 1) * (1 << bit) by {
+      cases bit
+    }
+
+    proof product_of_powers(self, power, square, @value(base), exponent % (1 << bit), 1 << bit)
+    proof product_of_powers(self, square, square, @value(base), 1 << bit, 1 << bit)
     if (exponent >> bit) & 1 == 1 { power = @mul(power, square) }
     square = @mul(square, square)
   }

@@ -233,3 +233,38 @@ proof fn reduction(field: Field, a: u64, b: Residue, multiple: u64, reduced: Int
   congruence.chained(reduced * (1 << 64), a * b.scaled, a * field.value(b) * (1 << 64), field.prime)
   cancel_scale(reduced, a * field.value(b), field.prime, field.prime_inverse)
 }
+
+proof fn negation(field: Field, n: Int) {
+  claim every a: Residue {
+    if field.has(a) and field.stands_for(a, n) { field.stands_for(field.neg(a), -n) }
+  } by {
+    congruence.scaled(field.value(a), n, -1, field.prime)
+    congruence.chained(field.value(field.neg(a)), -field.value(a), -n, field.prime)
+  }
+}
+
+proof fn Field.horner_step(self, a: Residue, m: Int, b: Residue, n: Int, c: Residue, k: Int) {
+  require @stands_for(a, m), @stands_for(b, n), @stands_for(c, k)
+  require @add(@mul(a, b), c) returns _
+  claim @stands_for(@add(@mul(a, b), c), m * n + k)
+
+  product = @mul(a, b)
+  congruence.multiplied(@value(a), m, @value(b), n, @prime)
+  congruence.chained(@value(product), @value(a) * @value(b), m * n, @prime)
+  congruence.added(@value(product), m * n, @value(c), k, @prime)
+  congruence.chained(@value(@add(product, c)), @value(product) + @value(c), m * n + k, @prime)
+}
+
+proof fn product_of_powers(field: Field, a: Residue, b: Residue, base: Int, m: Int, n: Int) {
+  require m >= 0, n >= 0, field.stands_for(a, base.power(m)), field.stands_for(b, base.power(n))
+  claim field.stands_for(field.mul(a, b), base.power(m + n))
+
+  power_of_sum(base, m, n)
+  congruence.multiplied(field.value(a), base.power(m), field.value(b), base.power(n), field.prime)
+  congruence.chained(
+    field.value(field.mul(a, b)),
+    field.value(a) * field.value(b),
+    base.power(m + n),
+    field.prime,
+  )
+}
