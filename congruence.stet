@@ -103,3 +103,89 @@ pub proof fn times_inverse(quotient: Int, top: Int, bottom: Int, inverse: Int, m
   scaled(inverse * bottom, 1, top, modulus)
   chained(quotient * bottom, top * inverse * bottom, top, modulus)
 }
+
+// If n is congruent to a product of two numbers that can be divided by, then it can be too.
+proof fn inverse_of_product(a: Int, b: Int, n: Int, modulus: Int) {
+  require has_inverse(a, modulus), has_inverse(b, modulus), congruent(a * b, n, modulus)
+  claim has_inverse(n, modulus)
+
+  prove every i in 0..modulus {
+    every j in 0..modulus {
+      if congruent(i * a, 1, modulus) and congruent(j * b, 1, modulus) { has_inverse(n, modulus) }
+    }
+  } by {
+    multiplied(i * a, 1, j * b, 1, modulus)
+    to_remainder(i * j, modulus)
+    flipped(a * b, n, modulus)
+    multiplied(i * j % modulus, i * j, n, a * b, modulus)
+    chained(i * j % modulus * n, i * j * (a * b), 1, modulus)
+    known_inverse(i * j % modulus, n, modulus)
+  }
+}
+
+proof fn known_inverse(inverse: Int, n: Int, modulus: Int) {
+  require 0 <= inverse < modulus, congruent(inverse * n, 1, modulus)
+  claim has_inverse(n, modulus)
+}
+
+pub proof fn whole_quotient(n: Int, modulus: Int) {
+  require modulus > 1
+  claim is_quotient(n, n, 1, modulus)
+
+  to_itself(n, modulus)
+  to_itself(1, modulus)
+  known_inverse(1, 1, modulus)
+}
+
+// The quotient of a / b is also that of c / d, if their parts are congruent.
+pub proof fn same_quotient(quotient: Int, a: Int, b: Int, c: Int, d: Int, modulus: Int) {
+  require modulus > 1, is_quotient(quotient, a, b, modulus)
+  require congruent(a, c, modulus), congruent(b, d, modulus)
+  claim is_quotient(quotient, c, d, modulus)
+
+  whole_quotient(1, modulus)
+  inverse_of_product(b, 1, d, modulus)
+  flipped(b, d, modulus)
+  scaled(d, b, quotient, modulus)
+  chained(quotient * d, quotient * b, a, modulus)
+  chained(quotient * d, a, c, modulus)
+}
+
+// u is a / b, and v is c / d.
+pub proof fn sum_of_quotients(u: Int, a: Int, b: Int, v: Int, c: Int, d: Int, modulus: Int) {
+  require is_quotient(u, a, b, modulus), is_quotient(v, c, d, modulus)
+  claim is_quotient(u + v, a * d + c * b, b * d, modulus)
+
+  to_itself(b * d, modulus)
+  inverse_of_product(b, d, b * d, modulus)
+  scaled(u * b, a, d, modulus)
+  scaled(v * d, c, b, modulus)
+  added(u * b * d, a * d, v * d * b, c * b, modulus)
+}
+
+// u is a / b, v is c / d, and y is u / v.
+pub proof fn quotient_of_quotients(
+  y: Int,
+  u: Int,
+  a: Int,
+  b: Int,
+  v: Int,
+  c: Int,
+  d: Int,
+  modulus: Int,
+) {
+  require is_quotient(u, a, b, modulus),
+    is_quotient(v, c, d, modulus),
+    is_quotient(y, u, v, modulus)
+  claim is_quotient(y, a * d, b * c, modulus)
+
+  inverse_of_product(v, d, c, modulus)
+  to_itself(b * c, modulus)
+  inverse_of_product(b, c, b * c, modulus)
+  flipped(v * d, c, modulus)
+  scaled(c, v * d, y * b, modulus)
+  scaled(y * v, u, b * d, modulus)
+  scaled(u * b, a, d, modulus)
+  chained(y * (b * c), y * v * (b * d), u * b * d, modulus)
+  chained(y * (b * c), u * b * d, a * d, modulus)
+}

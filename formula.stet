@@ -1,8 +1,12 @@
 // A ratio of polynomials with exact coefficients.
 
+part proofs/formula
+
+import ./congruence { congruent, is_quotient }
 import ./field { Field, Residue }
 import ./fraction { Fraction }
 import ./image { Image }
+import ./polynomial
 
 // A ratio of two polynomials that share no factor. Item i of each list is the coefficient of x^i.
 // Neither list ends with a zero, so a numerator of zero is empty, and the denominator ends with 1.
@@ -38,14 +42,56 @@ pub fn Formula.at(self, x: Fraction) -> Fraction? {
   polynomial_at(@numerator, x).div(polynomial_at(@denominator, x))
 }
 
+// A fraction that needn't be in lowest terms.
+spec data Ratio { top: Int, bottom: Int }
+
+// The polynomial's exact value at a whole number.
+spec fn exact_value(coefficients: [Fraction], x: Int) -> Ratio {
+  if coefficients.size == 0 { return Ratio { top: 0, bottom: 1 } }
+  (n, d) = (coefficients[0].numerator.value(), coefficients[0].denominator.value())
+  rest = exact_value(coefficients[1..], x)
+  Ratio { top: n * rest.bottom + x * rest.top * d, bottom: d * rest.bottom }
+}
+
+// True if the formula's exact value at x is a fraction whose remainder is y. It's false at a pole.
+internal spec fn Formula.matches(self, field: Field, x: Residue, y: Residue) -> Bool {
+  opaque
+
+  above = exact_value(@numerator, field.value(x))
+  below = exact_value(@denominator, field.value(x))
+  is_quotient(field.value(y), above.top * below.bottom, above.bottom * below.top, field.prime)
+}
+
+spec fn are_remainders(coefficients: [Fraction], field: Field, residues: [Residue]) -> Bool {
+  residues.size == coefficients.size
+    and every i in 0..residues.size { coefficients[i].has_remainder(field, residues[i]) }
+}
+
+internal spec fn Formula.has_image(self, image: Image) -> Bool {
+  are_remainders(@numerator, image.field, image.numerator)
+    and are_remainders(@denominator, image.field, image.denominator)
+}
+
+spec fn divides_a_denominator(prime: Int, coefficients: [Fraction]) -> Bool {
+  any coefficient in coefficients { congruent(coefficient.denominator.value(), 0, prime) }
+}
+
 // Returns none if the field's prime divides the denominator of some coefficient.
 internal fn Formula.modulo(self, field: Field) -> Image? {
+  claim (result is none)
+    == (divides_a_denominator(field.prime, @numerator)
+      or divides_a_denominator(field.prime, @denominator))
+  claim if result is some(image) { image.field == field and @has_image(image) }
+
   numerator = try polynomial_modulo(@numerator, field)
   denominator = try polynomial_modulo(@denominator, field)
   Image { field, numerator, denominator }
 }
 
 fn polynomial_modulo(coefficients: [Fraction], field: Field) -> List<Residue>? {
+  claim (result is none) == divides_a_denominator(field.prime, coefficients)
+  claim if result is some(residues) { are_remainders(coefficients, field, residues) }
+
   var residues = List<Residue>()
   for coefficient in coefficients { residues.push(try coefficient.modulo(field)) }
   residues

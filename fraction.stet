@@ -1,6 +1,7 @@
 // Exact fractions of any length.
 
 import big { Integer, Nat }
+import ./congruence { congruent, is_quotient }
 import ./field { Field, Residue }
 
 // A fraction in lowest terms, so `==` compares values.
@@ -54,9 +55,19 @@ pub fn Fraction.div(self, divisor: Fraction) -> Fraction? {
   )
 }
 
+pub spec fn Fraction.has_remainder(self, field: Field, residue: Residue) -> Bool {
+  is_quotient(field.value(residue), @numerator.value(), @denominator.value(), field.prime)
+}
+
 // Returns none if the field's prime divides the denominator.
 pub fn Fraction.modulo(self, field: Field) -> Residue? {
-  field.div(field.from_integer(@numerator), field.from_nat(@denominator))
+  claim (result is none) == congruent(@denominator.value(), 0, field.prime)
+  claim if result is some(residue) { @has_remainder(field, residue) }
+
+  (above, below) = (field.from_integer(@numerator), field.from_nat(@denominator))
+  residue = field.div(above, below)
+  proof field.division(above, @numerator.value(), below, @denominator.value())
+  residue
 }
 
 fn reduced(numerator: Integer, denominator: Nat) -> Fraction {

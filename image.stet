@@ -1,5 +1,6 @@
 // What a formula looks like modulo one prime.
 
+import ./congruence { congruent, is_quotient }
 import ./field { Field, Residue }
 import ./polynomial
 
@@ -8,10 +9,17 @@ pub data Image { field: Field, numerator: List<Residue>, denominator: List<Resid
 
 // Returns none where the denominator is zero.
 pub fn Image.at(self, x: Residue) -> Residue? {
-  @field.div(
-    polynomial.value_at(@field, @numerator, x),
-    polynomial.value_at(@field, @denominator, x),
-  )
+  spec top = polynomial.whole_value(@field, @numerator, @field.value(x))
+  spec bottom = polynomial.whole_value(@field, @denominator, @field.value(x))
+
+  claim (result is none) == congruent(bottom, 0, @field.prime)
+  claim if result is some(y) { is_quotient(@field.value(y), top, bottom, @field.prime) }
+
+  above = polynomial.value_at(@field, @numerator, x)
+  below = polynomial.value_at(@field, @denominator, x)
+  y = @field.div(above, below)
+  proof @field.division(above, top, below, bottom)
+  y
 }
 
 // The degrees of a ratio's two polynomials. That of the zero polynomial is -1.

@@ -1,10 +1,37 @@
 // Polynomials modulo a prime. Item i of a list is the coefficient of x^i.
 
+import ./congruence
 import ./field { Field, Residue }
 
+// The polynomial's value as a whole number, with no remainder taken.
+pub spec fn whole_value(field: Field, coefficients: [Residue], x: Int) -> Int {
+  if coefficients.size == 0 { return 0 }
+  field.value(coefficients[0]) + x * whole_value(field, coefficients[1..], x)
+}
+
 pub fn value_at(field: Field, coefficients: [Residue], x: Residue) -> Residue {
+  claim field.stands_for(result, whole_value(field, coefficients, field.value(x)))
+
   var total = field.zero
-  for coefficient in reverse coefficients { total = field.add(field.mul(total, x), coefficient) }
+  proof congruence.to_itself(0, field.prime)
+  proof congruence.to_itself(field.value(x), field.prime)
+  for i, coefficient in reverse coefficients {
+    invariant field.stands_for(total, whole_value(field, coefficients[i..], field.value(x)))
+
+    spec before = total
+    spec higher = whole_value(field, coefficients[i + 1..], field.value(x))
+    total = field.add(field.mul(total, x), coefficient)
+    proof congruence.to_itself(field.value(coefficient), field.prime)
+    proof field.horner_step(
+      before,
+      higher,
+      x,
+      field.value(x),
+      coefficient,
+      field.value(coefficient),
+    )
+  }
+
   total
 }
 

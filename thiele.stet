@@ -83,10 +83,7 @@ fn passes_checks<E>(
   claim if succeeds and result {
     Sampler.fresh_sample.calls.size == old sampler.options.checks
       and every Sampler.fresh_sample(_, sampled, _) returned answer {
-        sampled == field
-          and answer is some(sample)
-          and formula.modulo(field) is some(image)
-          and image.at(sample.x) == sample.y
+        sampled == field and answer is some(sample) and formula.matches(field, sample.x, sample.y)
       }
   } except [calculation]
 
@@ -94,6 +91,7 @@ fn passes_checks<E>(
   for _ in 0..sampler.options.checks {
     sample = sampler.fresh_sample(field, calculation) else return false
     if image.at(sample.x) != sample.y { return false }
+    proof formula.matches_as_its_image(image, sample.x, sample.y)
   }
 
   true

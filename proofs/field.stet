@@ -243,10 +243,10 @@ proof fn negation(field: Field, n: Int) {
   }
 }
 
-proof fn Field.horner_step(self, a: Residue, m: Int, b: Residue, n: Int, c: Residue, k: Int) {
+pub proof fn Field.horner_step(self, a: Residue, m: Int, b: Residue, n: Int, c: Residue, k: Int) {
   require @stands_for(a, m), @stands_for(b, n), @stands_for(c, k)
   require @add(@mul(a, b), c) returns _
-  claim @stands_for(@add(@mul(a, b), c), m * n + k)
+  claim if @add(@mul(a, b), c) returns sum { @stands_for(sum, m * n + k) }
 
   product = @mul(a, b)
   congruence.multiplied(@value(a), m, @value(b), n, @prime)
@@ -267,4 +267,23 @@ proof fn product_of_powers(field: Field, a: Residue, b: Residue, base: Int, m: I
     base.power(m + n),
     field.prime,
   )
+}
+
+// What `div` claims of two residues, it claims of any numbers that they stand for.
+pub proof fn Field.division(self, a: Residue, top: Int, b: Residue, bottom: Int) {
+  require @stands_for(a, top), @stands_for(b, bottom), @div(a, b) returns _
+  claim if @div(a, b) returns answer { (answer is none) == congruent(bottom, 0, @prime) }
+  claim if @div(a, b) returns some(quotient) { is_quotient(@value(quotient), top, bottom, @prime) }
+
+  scaled_value(self, b)
+  if @div(a, b) is some(quotient) {
+    congruence.same_quotient(@value(quotient), @value(a), @value(b), top, bottom, @prime)
+  } else {
+    congruence.flipped(0, bottom, @prime)
+  }
+
+  if congruent(bottom, 0, @prime) {
+    congruence.chained(@value(b), bottom, 0, @prime)
+    congruence.equal_if_small(@value(b), 0, @prime)
+  }
 }

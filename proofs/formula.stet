@@ -1,0 +1,55 @@
+// Why a formula can be checked by way of its image.
+
+part of formula
+
+internal proof fn Formula.matches_as_its_image(self, image: Image, x: Residue, y: Residue) {
+  require @has_image(image), image.at(x) returns _, image.at(x) == y
+  claim @matches(image.field, x, y)
+
+  field = image.field
+  at = field.value(x)
+  (above, below) = (exact_value(@numerator, at), exact_value(@denominator, at))
+  remainder_of_value(@numerator, field, image.numerator, at)
+  remainder_of_value(@denominator, field, image.denominator, at)
+  congruence.quotient_of_quotients(
+    field.value(y),
+    polynomial.whole_value(field, image.numerator, at),
+    above.top,
+    above.bottom,
+    polynomial.whole_value(field, image.denominator, at),
+    below.top,
+    below.bottom,
+    field.prime,
+  )
+}
+
+proof fn remainder_of_value(coefficients: [Fraction], field: Field, residues: [Residue], x: Int) {
+  spec exact = exact_value(coefficients, x)
+
+  require are_remainders(coefficients, field, residues)
+
+  claim is_quotient(
+    polynomial.whole_value(field, residues, x),
+    exact.top,
+    exact.bottom,
+    field.prime,
+  )
+
+  if coefficients.size == 0 {
+    congruence.whole_quotient(0, field.prime)
+  } else {
+    rest = exact_value(coefficients[1..], x)
+    higher = polynomial.whole_value(field, residues[1..], x)
+    remainder_of_value(coefficients[1..], field, residues[1..], x)
+    congruence.scaled(higher * rest.bottom, rest.top, x, field.prime)
+    congruence.sum_of_quotients(
+      field.value(residues[0]),
+      coefficients[0].numerator.value(),
+      coefficients[0].denominator.value(),
+      x * higher,
+      x * rest.top,
+      rest.bottom,
+      field.prime,
+    )
+  }
+}
