@@ -20,8 +20,22 @@ pub type Sampler {
   point_rng: random.Rng,
 }
   claim @samples <= @options.max_samples and @primes.size <= @options.max_primes
+  claim every method { @options == old @options }
+
+// In a function's claims, these count the calls of the calculation that it has made.
+pub spec fn calls_made() -> Int { ask.calls.size }
+
+pub spec fn calls_skipped() -> Int { ask.calls.count(call => call.result == some(none)) }
+
+// True if the counts have gone up by just those calls.
+pub spec fn Sampler.has_counted_since(self, start: Sampler) -> Bool {
+  @samples == start.samples + calls_made() and @skipped == start.skipped + calls_skipped()
+}
 
 pub fn Sampler.new(options: Options) -> Sampler {
+  claim result.options == options
+  claim result.samples == 0 and result.skipped == 0 and result.primes.is_empty()
+
   Sampler {
     options,
     prime_rng: random.stream(options.seed, 0),
@@ -36,6 +50,8 @@ pub fn Sampler.exhausted(self, budget: Budget) -> Exhausted {
 // Moves on to a prime of 63 bits that hasn't been used.
 pub fn Sampler.fresh_field(edit self) -> Field {
   claim fails == (old @primes.size == old @options.max_primes)
+  claim if fails Exhausted(e) { e == @exhausted(:primes) }
+  claim @samples == old @samples and @skipped == old @skipped
   claim if succeeds {
     not (old @primes).has(result.prime) and @primes.has(result.prime)
   }
@@ -60,16 +76,31 @@ pub fn Sampler.fresh_sample<E>(
   field: Field,
   calculation: fn(Field, Residue) -> Residue? fails E,
 ) -> Sample? fails Exhausted | E {
+  claim identical(@primes, old @primes)
+  claim before ask(_, _) { old @samples + calls_made() < old @options.max_samples } except [
+    calculation,
+  ]
+  claim if succeeds { @has_counted_since(old self) } except [calculation]
+  claim if fails Exhausted(e) {
+    @has_counted_since(old self) and e == @exhausted(:samples) and @samples == @options.max_samples
+  } except [calculation]
+
   for _ in 0..=@options.max_skips {
     if @samples >= @options.max_samples { fail @exhausted(:samples) }
 
     x = @fresh_point(field)
     @samples += 1
-    if calculation(field, x) is some(y) { return Sample { x, y } }
+    if ask(field, x, calculation) is some(y) { return Sample { x, y } }
     @skipped += 1
   }
 
   none
+}
+
+// Every call of the calculation is made here, since a claim can't name a parameter's calls.
+fn ask<E>(field: Field, x: Residue, calculation: fn(Field, Residue) -> Residue? fails E) -> Residue?
+    fails E {
+  calculation(field, x)
 }
 
 fn Sampler.fresh_point(edit self, field: Field) -> Residue {

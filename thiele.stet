@@ -12,7 +12,7 @@ import ./field as fields
 import ./formula as formulas
 import ./fraction as fractions
 import ./image { Degrees, Image }
-import ./sampler { Sampler }
+import ./sampler as sampling { Sampler, calls_made, calls_skipped }
 
 pub type Field = fields.Field
 pub type Residue = fields.Residue
@@ -49,9 +49,23 @@ pub fn recover<E>(
   claim if succeeds { not result.primes.has(result.check_prime) }
   claim if succeeds { result.samples <= options.max_samples }
 
+  // The calculation is never called more often than the budget allows, and every call is reported.
+  claim before sampling.ask(_, _) { calls_made() < options.max_samples } except [calculation]
+  claim if succeeds {
+    result.samples == calls_made() and result.skipped == calls_skipped()
+  } except [calculation]
+
+  claim if fails Exhausted(e) {
+    e.samples == calls_made()
+      and e.skipped == calls_skipped()
+      and (e.budget != :samples or e.samples == options.max_samples)
+  } except [calculation]
+
   var sampler = Sampler.new(options), combination = Combination.new()
   loop {
     invariant every prime in combination.primes { sampler.primes.has(prime) }
+    invariant sampler.options == options
+    invariant sampler.samples == calls_made() and sampler.skipped == calls_skipped()
 
     field = sampler.fresh_field()
     if combination.candidate() is some(formula)
@@ -80,6 +94,7 @@ fn passes_checks<E>(
   edit sampler: Sampler,
   calculation: fn(Field, Residue) -> Residue? fails E,
 ) -> Bool fails Exhausted | E {
+  claim sampler.options == old sampler.options and identical(sampler.primes, old sampler.primes)
   claim if succeeds and result {
     Sampler.fresh_sample.calls.size == old sampler.options.checks
       and every Sampler.fresh_sample(_, sampled, _) returned answer {
@@ -87,8 +102,21 @@ fn passes_checks<E>(
       }
   } except [calculation]
 
+  claim before sampling.ask(_, _) {
+    old sampler.samples + calls_made() < old sampler.options.max_samples
+  } except [calculation]
+
+  claim if succeeds { sampler.has_counted_since(old sampler) } except [calculation]
+  claim if fails Exhausted(e) {
+    sampler.has_counted_since(old sampler)
+      and e == sampler.exhausted(e.budget)
+      and (e.budget != :samples or e.samples == sampler.options.max_samples)
+  } except [calculation]
+
   image = formula.modulo(field) else return false
   for _ in 0..sampler.options.checks {
+    invariant sampler.has_counted_since(old sampler) and sampler.options == old sampler.options
+
     sample = sampler.fresh_sample(field, calculation) else return false
     if image.at(sample.x) != sample.y { return false }
     proof formula.matches_as_its_image(image, sample.x, sample.y)
@@ -105,9 +133,23 @@ fn fit_image<E>(
   edit sampler: Sampler,
   calculation: fn(Field, Residue) -> Residue? fails E,
 ) -> Image? fails Exhausted | E {
+  claim sampler.options == old sampler.options and identical(sampler.primes, old sampler.primes)
+  claim before sampling.ask(_, _) {
+    old sampler.samples + calls_made() < old sampler.options.max_samples
+  } except [calculation]
+
+  claim if succeeds { sampler.has_counted_since(old sampler) } except [calculation]
+  claim if fails Exhausted(e) {
+    sampler.has_counted_since(old sampler)
+      and e == sampler.exhausted(e.budget)
+      and (e.budget != :samples or e.samples == sampler.options.max_samples)
+  } except [calculation]
+
   max_degree = sampler.options.max_degree
   var fraction = ContinuedFraction.new(field, expected), agreements = 0
   while agreements < sampler.options.checks {
+    invariant sampler.has_counted_since(old sampler) and sampler.options == old sampler.options
+
     sample = try sampler.fresh_sample(field, calculation)
     match fraction.fit(sample.x, sample.y) {
       :already_agreed => agreements += 1
