@@ -50,6 +50,8 @@ pub fn Combination.add(edit self, image: Image) {
       kept + [image.field.prime]
     }
 
+  claim every prime in @primes { prime == image.field.prime or (old @primes).has(prime) }
+
   degrees = image.degrees()
   highest = Degrees {
     numerator: max(@degrees.numerator, degrees.numerator),

@@ -15,7 +15,7 @@ import ./polynomial
 // A term is `coefficient + (x - node) / the next term`, or 1 over that if it's inverted.
 data Term { node: Residue, coefficient: Residue, is_inverted: Bool }
 
-pub type ContinuedFraction { field: Field, expected: Degrees, terms: List<Term> }
+pub type ContinuedFraction { pub readonly field: Field, expected: Degrees, terms: List<Term> }
 
 pub type Fit = already_agreed | term_added
 
@@ -65,6 +65,7 @@ pub fn ContinuedFraction.fit(edit self, x: Residue, y: Residue) -> Fit {
 // Multiplies the fraction out, to a ratio in lowest terms.
 pub fn ContinuedFraction.image(self) -> Image {
   require not @is_empty()
+  claim result.field == @field
 
   field = @field
   var numerator: List<Residue> = [field.one], denominator = List<Residue>()

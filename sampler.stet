@@ -27,6 +27,11 @@ pub spec fn calls_made() -> Int { ask.calls.size }
 
 pub spec fn calls_skipped() -> Int { ask.calls.count(call => call.result == some(none)) }
 
+// True if the latest call of the calculation was at x in this field, and had the value y.
+pub spec fn was_just_given(field: Field, x: Residue, y: Residue) -> Bool {
+  last ask(asked, at) returned some(answer) and asked == field and at == x and answer == y
+}
+
 // True if the counts have gone up by just those calls.
 pub spec fn Sampler.has_counted_since(self, start: Sampler) -> Bool {
   @samples == start.samples + calls_made() and @skipped == start.skipped + calls_skipped()
@@ -83,6 +88,18 @@ pub fn Sampler.fresh_sample<E>(
   claim if succeeds { @has_counted_since(old self) } except [calculation]
   claim if fails Exhausted(e) {
     @has_counted_since(old self) and e == @exhausted(:samples) and @samples == @options.max_samples
+  } except [calculation]
+
+  // A sample is what the calculation has just answered. No answer with a value is passed over.
+  claim before ask(asked, _) { asked == field and calls_made() == calls_skipped() } except [
+    calculation,
+  ]
+  claim if succeeds and result is some(sample) {
+    was_just_given(field, sample.x, sample.y)
+  } except [calculation]
+
+  claim if succeeds and result is none {
+    calls_skipped() == calls_made() and calls_made() == old @options.max_skips + 1
   } except [calculation]
 
   for _ in 0..=@options.max_skips {

@@ -12,7 +12,7 @@ import ./field as fields
 import ./formula as formulas
 import ./fraction as fractions
 import ./image { Degrees, Image }
-import ./sampler as sampling { Sampler, calls_made, calls_skipped }
+import ./sampler as sampling { Sampler, calls_made, calls_skipped, was_just_given }
 
 pub type Field = fields.Field
 pub type Residue = fields.Residue
@@ -68,6 +68,7 @@ pub fn recover<E>(
     invariant sampler.samples == calls_made() and sampler.skipped == calls_skipped()
 
     field = sampler.fresh_field()
+    prove every prime in combination.primes { sampler.primes.has(prime) and prime != field.prime }
     if combination.candidate() is some(formula)
         and passes_checks(formula, field, edit sampler, calculation) {
       return Recovery {
@@ -144,6 +145,11 @@ fn fit_image<E>(
       and e == sampler.exhausted(e.budget)
       and (e.budget != :samples or e.samples == sampler.options.max_samples)
   } except [calculation]
+
+  claim if succeeds and result is some(image) { image.field == field }
+
+  // Only a value that the calculation gave is fitted, so a skipped point never is.
+  claim before ContinuedFraction.fit(_, x, y) { was_just_given(field, x, y) } except [calculation]
 
   max_degree = sampler.options.max_degree
   var fraction = ContinuedFraction.new(field, expected), agreements = 0
