@@ -6,7 +6,12 @@ import ./field { Field, Residue }
 
 // A fraction in lowest terms, so `==` compares values.
 pub type Fraction { pub readonly numerator: Integer, pub readonly denominator: Nat }
-  where not denominator.is_zero()
+  where not denominator.is_zero() and is_one(numerator.magnitude.gcd(denominator))
+
+// True if the fraction's value is top / bottom.
+pub spec fn Fraction.is_ratio(self, top: Int, bottom: Int) -> Bool {
+  bottom != 0 and @numerator.value() * bottom == top * @denominator.value()
+}
 
 pub Fraction is Equal
 
@@ -18,6 +23,9 @@ pub Fraction is Shown {
 
 // Returns none if the denominator is zero.
 pub fn Fraction.new(numerator: Integer, denominator: Integer) -> Fraction? {
+  claim (result is none) == (denominator.value() == 0)
+  claim if result is some(fraction) { fraction.is_ratio(numerator.value(), denominator.value()) }
+
   if denominator.is_zero() { return none }
   reduced(if denominator.negative { numerator.neg() } else { numerator }, denominator.magnitude)
 }
@@ -28,14 +36,19 @@ pub fn Fraction.from_ints(numerator: Int, denominator: Int) -> Fraction? {
 }
 
 pub fn Fraction.from_int(n: Int) -> Fraction {
+  claim result.numerator.value() == n and result.denominator.value() == 1
+
+  // allow(slow-guard): a gcd with 1 takes one step.
   Fraction { numerator: Integer.from_int(n), denominator: Nat.from_u64(1) }
 }
 
 pub fn Fraction.is_zero(self) -> Bool { @numerator.is_zero() }
 
-pub fn Fraction.is_whole(self) -> Bool { @denominator.to_u64() == 1 }
+pub fn Fraction.is_whole(self) -> Bool { is_one(@denominator) }
 
-pub fn Fraction.abs(self) -> Fraction { Fraction { ..self, numerator: @numerator.abs() } }
+pub fn Fraction.abs(self) -> Fraction {
+  Fraction { ..self, numerator: Integer { ..@numerator, negative: false } }
+}
 
 pub fn Fraction.add(self, other: Fraction) -> Fraction {
   left = @numerator.mul(other.denominator.to_integer())
@@ -72,9 +85,15 @@ pub fn Fraction.modulo(self, field: Field) -> Residue? {
 
 fn reduced(numerator: Integer, denominator: Nat) -> Fraction {
   require not denominator.is_zero()
+  claim result.is_ratio(numerator.value(), denominator.value())
 
+  // Nearly every fraction that's lifted returns here, where the type's own gcd needn't run.
   common = numerator.magnitude.gcd(denominator)
+  if is_one(common) { return Fraction { numerator, denominator } }
+
   magnitude = exact_quotient(numerator.magnitude, common)
+
+  // allow(slow-guard): big's gcd isn't proved, so what's left is tested.
   Fraction {
     numerator: Integer.from_sign_and_magnitude(numerator.negative, magnitude),
     denominator: exact_quotient(denominator, common),
@@ -82,5 +101,11 @@ fn reduced(numerator: Integer, denominator: Nat) -> Fraction {
 }
 
 fn exact_quotient(n: Nat, factor: Nat) -> Nat {
-  (n.div_rem(factor) else panic("a factor of a denominator isn't zero")).quotient
+  claim result.value() * factor.value() == n.value() and factor.value() > 0
+
+  division = n.div_rem(factor) else panic("a factor of a denominator isn't zero")
+  if not division.remainder.is_zero() { panic("a factor leaves no remainder") }
+  division.quotient
 }
+
+fn is_one(n: Nat) -> Bool { n.to_u64() == 1 }

@@ -31,3 +31,21 @@ test "arithmetic follows the school rules" (a: i8, b: i8, c: i8, d: i8) {
   expect x.mul(y) == Fraction.from_ints(Int(a) * c, Int(b) * d)
   expect x.div(y) == Fraction.from_ints(Int(a) * d, Int(b) * c)
 }
+
+// Euclid's algorithm by long division, since the type's own test relies on big's gcd.
+fn plain_gcd(a: Nat, b: Nat) -> Nat {
+  match a.div_rem(b) {
+    some(division) => plain_gcd(b, division.remainder)
+    none => a
+  }
+}
+
+type Limbs = List<u64> where it.size <= 8
+
+test "a long fraction has one form, in lowest terms" (a: Limbs, b: Limbs, c: Limbs, flip: Bool) {
+  (top, bottom) = (Nat.from_limbs(a).to_integer(), Nat.from_limbs(b).to_integer().add_int(1))
+  factor = Integer.from_sign_and_magnitude(flip, Nat.from_limbs(c).add(Nat.from_u64(1)))
+  fraction = Fraction.new(top.mul(factor), bottom.mul(factor)) else panic("neither is zero")
+  expect plain_gcd(fraction.numerator.magnitude, fraction.denominator).to_u64() == 1
+  expect fraction == Fraction.new(top, bottom)
+}
