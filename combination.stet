@@ -1,6 +1,7 @@
 // Combines a formula's images under several primes, by the Chinese remainder theorem.
 
 import big { Nat }
+import ./field { Field }
 import ./formula { Formula }
 import ./fraction { Fraction }
 import ./image { Degrees, Image }
@@ -14,6 +15,7 @@ pub type Combination {
   modulus: Nat,           // The product of the primes.
   remainders: List<Nat>,  // The numerator's coefficients and then the denominator's.
   stuck_at: Size,         // The coefficient that last failed to give a fraction.
+  latest: Field?,         // The field of the last of the primes.
 }
 
 pub fn Combination.new() -> Combination {
@@ -24,7 +26,14 @@ pub fn Combination.new() -> Combination {
 
 fn empty(degrees: Degrees) -> Combination {
   remainders = List.filled(degrees.numerator + degrees.denominator + 2, Nat.zero())
-  Combination { degrees, primes: [], modulus: Nat.from_u64(1), remainders, stuck_at: 0 }
+  Combination {
+    degrees,
+    primes: [],
+    modulus: Nat.from_u64(1),
+    remainders,
+    stuck_at: 0,
+    latest: none,
+  }
 }
 
 // Adds an image under a new prime. A prime can lower a degree, if it divides a leading coefficient
@@ -74,6 +83,7 @@ fn Combination.merge(edit self, image: Image) {
 
   @modulus = @modulus.mul(Nat.from_u64(field.prime))
   @primes.push(field.prime)
+  @latest = field
 }
 
 // Returns a formula that has all of the combined images, or none if more primes are needed. It's
@@ -81,7 +91,7 @@ fn Combination.merge(edit self, image: Image) {
 pub fn Combination.candidate(edit self) -> Formula? {
   claim @primes == old @primes and @degrees == old @degrees
 
-  if @primes.is_empty() { return none }
+  field = try @latest
 
   // Starting where the last try stopped means that most tries only lift one coefficient.
   count = @remainders.size
@@ -93,5 +103,5 @@ pub fn Combination.candidate(edit self) -> Formula? {
   }
 
   denominator = coefficients.split_off(@degrees.numerator + 1)
-  Formula.from_reduced(coefficients, denominator)
+  Formula.new(coefficients, denominator, field) else panic("each image is reduced")
 }

@@ -1,5 +1,4 @@
 import big { Integer }
-import ./field { Field }
 
 const primes: [u64; 4] = [
   9223372036854775783, 9223372036854775643, 9223372036854775549, 9223372036854775507,
@@ -11,16 +10,21 @@ fn image_of(formula: Formula, index: Int) -> Image {
   formula.modulo(field_at(index)) else panic("no denominator is a multiple of the prime")
 }
 
-fn ones(numerator_size: Size, denominator_size: Size) -> Formula {
-  one = Fraction.from_int(1)
-  Formula.from_reduced(List.filled(numerator_size, one), List.filled(denominator_size, one))
+// (1 + x + x^2 + ...) / x^n. It's reduced, unless it's 0 over a power of x.
+fn ones_over_power(numerator_size: Size, denominator_size: Size, index: Int) -> Image {
+  field = field_at(index)
+  Image {
+    field,
+    numerator: List.filled(numerator_size, field.one),
+    denominator: List.filled(denominator_size - 1, field.zero) + [field.one],
+  }
 }
 
 test "a long coefficient is found once the primes are longer than it" {
   long =
     Fraction.new(Integer.from_int(-3).pow(51), Integer.from_int(7).pow(20)) else panic("not zero")
   (zero, one) = (Fraction.from_int(0), Fraction.from_int(1))
-  formula = Formula.from_reduced([one, zero, long], [long.abs(), one])
+  formula = Formula.new([one, zero, long], [long.abs(), one], field_at(0)) else panic("reduced")
 
   var combination = Combination.new()
   for index in 0..4 {
@@ -33,22 +37,25 @@ test "a long coefficient is found once the primes are longer than it" {
 
 test "zero is a formula" {
   var combination = Combination.new()
-  combination.add(image_of(ones(0, 1), 0))
-  expect combination.candidate() == ones(0, 1)
+  combination.add(ones_over_power(0, 1, 0))
+  expect combination.candidate().map(formula => "{formula}") == "0"
 }
 
 test "only the images with both of the highest degrees are combined, in any order" {
   sizes = [(each(0..3), each(1..3)), (each(0..3), each(1..3)), (each(0..3), each(1..3))]
 
-  var combination = Combination.new(), kept = List<u64>(), expected: Formula? = none
+  var combination = Combination.new(), kept = List<u64>(), expected: Image? = none
   for index, (top, bottom) in sizes {
-    combination.add(image_of(ones(top, bottom), index))
+    combination.add(ones_over_power(top, bottom, index))
     if sizes.all(other => other.0 <= top and other.1 <= bottom) {
       kept.push(primes[index])
-      expected = ones(top, bottom)
+      expected = ones_over_power(top, bottom, 3)
     }
   }
 
   expect combination.primes == kept
-  expect combination.candidate() == expected
+
+  // No fit gives 0 / x, and no Formula can hold it.
+  if combination.degrees == (Degrees { numerator: -1, denominator: 1 }) { return }
+  expect combination.candidate().map(formula => image_of(formula, 3)) == expected
 }

@@ -15,6 +15,12 @@ pub type Formula {
   pub readonly numerator: List<Fraction>,
   pub readonly denominator: List<Fraction>,
 }
+  claim has_standard_ends(@numerator, @denominator)
+  // Every formula has passed the test for a common factor, under some prime.
+  claim any field: Field {
+    are_coprime_modulo(@numerator, @denominator, field) returns _
+      and (if are_coprime_modulo(@numerator, @denominator, field) returns answer { answer })
+  }
 
 pub Formula is Equal
 
@@ -22,12 +28,36 @@ pub Formula is Shown {
   fn text(self) -> Text { @text_in("x") }
 }
 
-// The caller sees to it that the lists are in the form that Formula describes.
-internal fn Formula.from_reduced(
+// Returns none unless the lists are in the form that Formula describes, and still share no factor
+// modulo the field's prime.
+internal fn Formula.new(
   take numerator: List<Fraction>,
   take denominator: List<Fraction>,
-) -> Formula {
+  field: Field,
+) -> Formula? {
+  claim if result is some(formula) {
+    formula.numerator == numerator and formula.denominator == denominator
+  }
+
+  if numerator.last() is some(leading) and leading.is_zero() { return none }
+  if denominator.last() != Fraction.from_int(1) { return none }
+  if not are_coprime_modulo(numerator, denominator, field) { return none }
   Formula { numerator, denominator }
+}
+
+spec fn has_standard_ends(numerator: [Fraction], denominator: [Fraction]) -> Bool {
+  (if numerator.last() is some(leading) { leading.numerator.value() != 0 })
+    and denominator.last() is some(leading)
+    and leading.numerator.value() == 1
+    and leading.denominator.value() == 1
+}
+
+// The denominator ends with 1, so each of its factors keeps its degree modulo the prime (Gauss's
+// lemma). If the two share none there, they share none at all.
+fn are_coprime_modulo(numerator: [Fraction], denominator: [Fraction], field: Field) -> Bool {
+  top = polynomial_modulo(numerator, field) else return false
+  bottom = polynomial_modulo(denominator, field) else return false
+  not polynomial.share_a_factor(field, top, bottom)
 }
 
 // Writes the formula with this name for its parameter, as in "(3/2*p^2 - 1) / (p + 5)".

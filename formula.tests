@@ -2,12 +2,19 @@ fn ratio(numerator: Int, denominator: Int) -> Fraction {
   Fraction.from_ints(numerator, denominator) else panic("the denominator isn't zero")
 }
 
+fn field_of(prime: u64) -> Field { Field.new(prime) else panic("{prime} is prime") }
+
+fn checked(numerator: [Int], denominator: [Int], prime: u64 = 101) -> Formula? {
+  Formula.new(numerator.map(Fraction.from_int), denominator.map(Fraction.from_int), field_of(prime))
+}
+
 fn whole(numerator: [Int], denominator: [Int]) -> Formula {
-  Formula.from_reduced(numerator.map(Fraction.from_int), denominator.map(Fraction.from_int))
+  checked(numerator, denominator) else panic("it's reduced")
 }
 
 fn example() -> Formula {
-  Formula.from_reduced([ratio(-1, 1), ratio(0, 1), ratio(3, 2)], [ratio(5, 1), ratio(1, 1)])
+  numerator: List<Fraction> = [ratio(-1, 1), ratio(0, 1), ratio(3, 2)]
+  Formula.new(numerator, [ratio(5, 1), ratio(1, 1)], field_of(101)) else panic("it's reduced")
 }
 
 test "a formula is written from its highest power down" {
@@ -22,4 +29,42 @@ test "a formula has an exact value, except at a pole" {
   expect example().at(ratio(1, 3)) == ratio(-5, 32)
   expect example().at(ratio(-5, 1)) is none
   expect whole([], [1]).at(ratio(7, 2)) == ratio(0, 1)
+}
+
+test "a formula can only be made in its one form" {
+  expect checked([1, 0], [1]) is none and checked([0], [1]) is none
+  expect checked([1], []) is none and checked([1], [1, 0]) is none
+  expect checked([1], [2]) is none and checked([1], [1, -1]) is none
+  expect checked([], [1, 1]) is none
+  expect checked([-1, 0, 1], [1, 1]) is none
+
+  // They share x^2 + 1, which has no root modulo 7.
+  expect checked([2, 0, 2], [0, 1, 0, 1], 7) is none
+}
+
+test "a prime that divides a coefficient can't hide a common factor" {
+  expect checked([7, 7], [1, 1], 7) is none
+  expect checked([1, 8, 7], [1, 1], 7) is none
+  expect checked([2, 8, 7], [1, 1], 7) is not none
+
+  (seventh, one) = (ratio(1, 7), ratio(1, 1))
+  expect Formula.new([one, ratio(7, 1)], [seventh, one], field_of(7)) is none
+}
+
+type Root = Int where -3 <= it <= 3
+type Roots = List<Root> where it.size <= 5
+
+fn with_roots(roots: [Root]) -> List<Int> {
+  var coefficients: List<Int> = [1]
+  for root in roots {
+    (raised, same) = ([0] + coefficients, coefficients + [0])
+    coefficients = List.filled_by(raised.size, i => raised[i] - root * same[i])
+  }
+
+  coefficients
+}
+
+test "a formula is refused exactly if a zero is also a pole" (zeros: Roots, poles: Roots) {
+  formula = checked(with_roots(zeros).map(n => 5 * n), with_roots(poles))
+  expect (formula is none) == zeros.any(root => poles.has(root))
 }

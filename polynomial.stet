@@ -72,5 +72,32 @@ pub fn add_multiple(field: Field, edit total: List<Residue>, other: [Residue], f
     total[i] = field.add(total[i], field.mul(coefficient, factor))
   }
 
-  while total.last() == field.zero { _ = total.pop() }
+  trim(edit total)
+}
+
+// Euclid's algorithm. Either list may end with zeros.
+pub fn share_a_factor(field: Field, a: [Residue], b: [Residue]) -> Bool {
+  var previous = copy a, current = copy b
+  trim(edit previous)
+  trim(edit current)
+  while current.last() is some(leading) {
+    inverse = field.inverse(leading) else panic("a polynomial doesn't end with a zero")
+    while previous.size >= current.size {
+      shift = previous.size - current.size
+      factor = field.mul(previous[previous.size - 1], inverse)
+      for i, coefficient in current {
+        previous[shift + i] = field.sub(previous[shift + i], field.mul(coefficient, factor))
+      }
+
+      trim(edit previous)
+    }
+
+    swap(edit previous, edit current)
+  }
+
+  previous.size != 1
+}
+
+fn trim(edit coefficients: List<Residue>) {
+  while coefficients.last() is some(leading) and leading.is_zero() { _ = coefficients.pop() }
 }
