@@ -189,3 +189,22 @@ pub proof fn quotient_of_quotients(
   chained(y * (b * c), y * v * (b * d), u * b * d, modulus)
   chained(y * (b * c), u * b * d, a * d, modulus)
 }
+
+pub proof fn same_inverse(inverse: Int, a: Int, b: Int, modulus: Int) {
+  require congruent(inverse * a, 1, modulus), congruent(a, b, modulus)
+  claim congruent(inverse * b, 1, modulus)
+
+  flipped(a, b, modulus)
+  scaled(b, a, inverse, modulus)
+  chained(inverse * b, inverse * a, 1, modulus)
+}
+
+pub proof fn under_factor(a: Int, b: Int, modulus: Int, factor: Int) {
+  require congruent(a, b, modulus), congruent(modulus, 0, factor)
+  claim congruent(a, b, factor)
+
+  as_multiple(a, b, modulus)
+  as_multiple(modulus, 0, factor)
+  big.multiply_both_sides((a - b) / modulus, modulus, modulus / factor * factor)
+  by_multiple(a, b, (a - b) / modulus * (modulus / factor), factor)
+}
