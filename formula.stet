@@ -5,7 +5,7 @@ part proofs/formula
 import ./congruence { congruent, is_quotient }
 import ./field { Field, Residue }
 import ./fraction { Fraction }
-import ./image { Image }
+import ./image { Degrees, Image }
 import ./polynomial
 
 // A ratio of two polynomials that share no factor. Item i of each list is the coefficient of x^i.
@@ -17,10 +17,7 @@ pub type Formula {
 }
   claim has_standard_ends(@numerator, @denominator)
   // Every formula has passed the test for a common factor, under some prime.
-  claim any field: Field {
-    are_coprime_modulo(@numerator, @denominator, field) returns _
-      and (if are_coprime_modulo(@numerator, @denominator, field) returns answer { answer })
-  }
+  claim any field: Field { passes_coprime_test(@numerator, @denominator, field) }
 
 pub Formula is Equal
 
@@ -52,12 +49,21 @@ spec fn has_standard_ends(numerator: [Fraction], denominator: [Fraction]) -> Boo
     and leading.denominator.value() == 1
 }
 
+spec fn passes_coprime_test(numerator: [Fraction], denominator: [Fraction], field: Field) -> Bool {
+  are_coprime_modulo(numerator, denominator, field) returns _
+    and are_coprime_modulo(numerator, denominator, field)
+}
+
 // The denominator ends with 1, so each of its factors keeps its degree modulo the prime (Gauss's
 // lemma). If the two share none there, they share none at all.
 fn are_coprime_modulo(numerator: [Fraction], denominator: [Fraction], field: Field) -> Bool {
   top = polynomial_modulo(numerator, field) else return false
   bottom = polynomial_modulo(denominator, field) else return false
   not polynomial.share_a_factor(field, top, bottom)
+}
+
+internal spec fn Formula.degrees(self) -> Degrees {
+  Degrees { numerator: @numerator.size - 1, denominator: @denominator.size - 1 }
 }
 
 // Writes the formula with this name for its parameter, as in "(3/2*p^2 - 1) / (p + 5)".

@@ -48,6 +48,29 @@ pub fn recover<E>(
 
   claim if succeeds { not result.primes.has(result.check_prime) }
   claim if succeeds { result.samples <= options.max_samples }
+  claim if succeeds {
+    result.primes.size + result.primes_set_aside + 1 <= options.max_primes
+  }
+
+  claim if succeeds {
+    max(result.formula.numerator.size, result.formula.denominator.size) - 1 <= options.max_degree
+  }
+
+  // The formula is the one that was lifted under the primes that are reported.
+  claim if succeeds {
+    last Combination.candidate(combined) returned some(formula)
+      and formula == result.formula
+      and combined.primes == result.primes
+  } except [calculation]
+
+  // No prime showed a higher degree than the formula's, and none that showed a lower one built it.
+  claim if succeeds {
+    every fit_image(_, _, _, _) returned answer {
+      if answer is some(image) {
+        is_accounted_for(image, result.formula.degrees(), result.primes)
+      }
+    }
+  } except [calculation]
 
   // The calculation is never called more often than the budget allows, and every call is reported.
   claim before sampling.ask(_, _) { calls_made() < options.max_samples } except [calculation]
@@ -64,6 +87,15 @@ pub fn recover<E>(
   var sampler = Sampler.new(options), combination = Combination.new()
   loop {
     invariant every prime in combination.primes { sampler.primes.has(prime) }
+    invariant max(combination.degrees.numerator, combination.degrees.denominator)
+      <= options.max_degree
+    invariant every fit_image(_, _, _, _) returned answer {
+      if answer is some(image) {
+        sampler.primes.has(image.field.prime)
+          and is_accounted_for(image, combination.degrees, combination.primes)
+      }
+    }
+
     invariant sampler.options == options
     invariant sampler.samples == calls_made() and sampler.skipped == calls_skipped()
 
@@ -86,6 +118,15 @@ pub fn recover<E>(
       combination.add(image)
     }
   }
+}
+
+// True if the image has no degree above these, and its prime is listed exactly if it has them both.
+spec fn is_accounted_for(image: Image, degrees: Degrees, primes: [u64]) -> Bool {
+  (top, bottom) = (image.numerator.size - 1, image.denominator.size - 1)
+  top <= degrees.numerator
+    and bottom <= degrees.denominator
+    and primes.has(image.field.prime)
+      == (top == degrees.numerator and bottom == degrees.denominator)
 }
 
 // Returns true if the formula matches the calculation at enough fresh points.
@@ -146,7 +187,15 @@ fn fit_image<E>(
       and (e.budget != :samples or e.samples == sampler.options.max_samples)
   } except [calculation]
 
-  claim if succeeds and result is some(image) { image.field == field }
+  claim if succeeds and result is some(image) {
+    image.field == field
+      and max(image.numerator.size, image.denominator.size) - 1 <= sampler.options.max_degree
+  }
+
+  // A fit only ends on enough agreements in a row.
+  claim if succeeds and result is not none {
+    ends_in_agreements(old sampler.options.checks)
+  } except [calculation]
 
   // Only a value that the calculation gave is fitted, so a skipped point never is.
   claim before ContinuedFraction.fit(_, x, y) { was_just_given(field, x, y) } except [calculation]
@@ -155,6 +204,7 @@ fn fit_image<E>(
   var fraction = ContinuedFraction.new(field, expected), agreements = 0
   while agreements < sampler.options.checks {
     invariant sampler.has_counted_since(old sampler) and sampler.options == old sampler.options
+    invariant agreements <= sampler.options.checks and ends_in_agreements(agreements)
 
     sample = try sampler.fresh_sample(field, calculation)
     match fraction.fit(sample.x, sample.y) {
@@ -169,4 +219,10 @@ fn fit_image<E>(
   degrees = image.degrees()
   if max(degrees.numerator, degrees.denominator) > max_degree { fail sampler.exhausted(:degree) }
   image
+}
+
+spec fn ends_in_agreements(count: Int) -> Bool {
+  fits = ContinuedFraction.fit.calls
+  0 <= count <= fits.size
+    and every i in fits.size - count..fits.size { fits[i].result is some(:already_agreed) }
 }
