@@ -41,10 +41,14 @@ pub fn recover<E>(
   options: Options = Options {},
 ) -> Recovery fails Exhausted | E {
   claim if succeeds {
-    last passes_checks(formula, field, _, _) returned true
+    last passes_checks(formula, field, used, _) returned true
+      and used.options == options
       and formula == result.formula
       and field.prime == result.check_prime
   } except [calculation]
+
+  // The calls stop once a check has passed.
+  claim before sampling.ask(_, _) { passes_checks never returned true } except [calculation]
 
   claim if succeeds { not result.primes.has(result.check_prime) }
   claim if succeeds { result.samples <= options.max_samples }
