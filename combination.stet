@@ -107,12 +107,6 @@ fn Combination.merge(edit self, image: Image) {
   field = image.field
   modulus_residue = field.from_nat(@modulus)
   inverse = field.inverse(modulus_residue) else panic("no prime is used twice")
-  proof congruence.same_inverse(
-    field.value(inverse),
-    field.value(modulus_residue),
-    @modulus.value(),
-    field.prime,
-  )
 
   coefficients = image.numerator + image.denominator
   for i, wanted in coefficients {

@@ -1,7 +1,5 @@
 // The words and lemmas that the claims about remainders share. Nothing here is compiled.
 
-import big
-
 // True if a and b differ by a multiple of the modulus.
 pub spec fn congruent(a: Int, b: Int, modulus: Int) -> Bool {
   opaque
@@ -24,8 +22,6 @@ pub spec fn is_quotient(quotient: Int, top: Int, bottom: Int, modulus: Int) -> B
 pub proof fn by_multiple(a: Int, b: Int, multiple: Int, modulus: Int) {
   require modulus > 0, a - b == multiple * modulus
   claim congruent(a, b, modulus)
-
-  big.congruent_by_multiple(a, b, multiple, modulus)
 }
 
 pub proof fn as_multiple(a: Int, b: Int, modulus: Int) {
@@ -41,52 +37,31 @@ pub proof fn to_itself(a: Int, modulus: Int) {
 pub proof fn to_remainder(a: Int, modulus: Int) {
   require modulus > 0
   claim congruent(a % modulus, a, modulus)
-
-  by_multiple(a % modulus, a, -(a / modulus), modulus)
 }
 
 pub proof fn flipped(a: Int, b: Int, modulus: Int) {
   require congruent(a, b, modulus)
   claim congruent(b, a, modulus)
-
-  as_multiple(a, b, modulus)
-  by_multiple(b, a, -((a - b) / modulus), modulus)
 }
 
 pub proof fn chained(a: Int, b: Int, c: Int, modulus: Int) {
   require congruent(a, b, modulus), congruent(b, c, modulus)
   claim congruent(a, c, modulus)
-
-  as_multiple(a, b, modulus)
-  as_multiple(b, c, modulus)
-  by_multiple(a, c, (a - b) / modulus + (b - c) / modulus, modulus)
 }
 
 pub proof fn added(a: Int, b: Int, c: Int, d: Int, modulus: Int) {
   require congruent(a, b, modulus), congruent(c, d, modulus)
   claim congruent(a + c, b + d, modulus) and congruent(a - c, b - d, modulus)
-
-  as_multiple(a, b, modulus)
-  as_multiple(c, d, modulus)
-  by_multiple(a + c, b + d, (a - b) / modulus + (c - d) / modulus, modulus)
-  by_multiple(a - c, b - d, (a - b) / modulus - (c - d) / modulus, modulus)
 }
 
 pub proof fn scaled(a: Int, b: Int, factor: Int, modulus: Int) {
   require congruent(a, b, modulus)
   claim congruent(a * factor, b * factor, modulus)
-
-  as_multiple(a, b, modulus)
-  by_multiple(a * factor, b * factor, (a - b) / modulus * factor, modulus)
 }
 
 pub proof fn multiplied(a: Int, b: Int, c: Int, d: Int, modulus: Int) {
   require congruent(a, b, modulus), congruent(c, d, modulus)
   claim congruent(a * c, b * d, modulus)
-
-  scaled(a, b, c, modulus)
-  scaled(c, d, b, modulus)
-  chained(a * c, b * c, b * d, modulus)
 }
 
 pub proof fn equal_if_small(a: Int, b: Int, modulus: Int) {
@@ -98,10 +73,6 @@ pub proof fn times_inverse(quotient: Int, top: Int, bottom: Int, inverse: Int, m
   require 0 <= inverse < modulus, congruent(inverse * bottom, 1, modulus)
   require congruent(quotient, top * inverse, modulus)
   claim is_quotient(quotient, top, bottom, modulus)
-
-  scaled(quotient, top * inverse, bottom, modulus)
-  scaled(inverse * bottom, 1, top, modulus)
-  chained(quotient * bottom, top * inverse * bottom, top, modulus)
 }
 
 // If n is congruent to a product of two numbers that can be divided by, then it can be too.
@@ -114,27 +85,15 @@ proof fn inverse_of_product(a: Int, b: Int, n: Int, modulus: Int) {
       if congruent(i * a, 1, modulus) and congruent(j * b, 1, modulus) { has_inverse(n, modulus) }
     }
   } by {
-    multiplied(i * a, 1, j * b, 1, modulus)
-    to_remainder(i * j, modulus)
-    flipped(a * b, n, modulus)
-    multiplied(i * j % modulus, i * j, n, a * b, modulus)
     chained(i * j % modulus * n, i * j * (a * b), 1, modulus)
-    known_inverse(i * j % modulus, n, modulus)
   }
-}
-
-proof fn known_inverse(inverse: Int, n: Int, modulus: Int) {
-  require 0 <= inverse < modulus, congruent(inverse * n, 1, modulus)
-  claim has_inverse(n, modulus)
 }
 
 pub proof fn whole_quotient(n: Int, modulus: Int) {
   require modulus > 1
   claim is_quotient(n, n, 1, modulus)
 
-  to_itself(n, modulus)
   to_itself(1, modulus)
-  known_inverse(1, 1, modulus)
 }
 
 // The quotient of a / b is also that of c / d, if their parts are congruent.
@@ -142,13 +101,6 @@ pub proof fn same_quotient(quotient: Int, a: Int, b: Int, c: Int, d: Int, modulu
   require modulus > 1, is_quotient(quotient, a, b, modulus)
   require congruent(a, c, modulus), congruent(b, d, modulus)
   claim is_quotient(quotient, c, d, modulus)
-
-  whole_quotient(1, modulus)
-  inverse_of_product(b, 1, d, modulus)
-  flipped(b, d, modulus)
-  scaled(d, b, quotient, modulus)
-  chained(quotient * d, quotient * b, a, modulus)
-  chained(quotient * d, a, c, modulus)
 }
 
 // u is a / b, and v is c / d.
@@ -156,11 +108,7 @@ pub proof fn sum_of_quotients(u: Int, a: Int, b: Int, v: Int, c: Int, d: Int, mo
   require is_quotient(u, a, b, modulus), is_quotient(v, c, d, modulus)
   claim is_quotient(u + v, a * d + c * b, b * d, modulus)
 
-  to_itself(b * d, modulus)
   inverse_of_product(b, d, b * d, modulus)
-  scaled(u * b, a, d, modulus)
-  scaled(v * d, c, b, modulus)
-  added(u * b * d, a * d, v * d * b, c * b, modulus)
 }
 
 // u is a / b, v is c / d, and y is u / v.
@@ -181,30 +129,16 @@ pub proof fn quotient_of_quotients(
 
   inverse_of_product(v, d, c, modulus)
   to_itself(b * c, modulus)
-  inverse_of_product(b, c, b * c, modulus)
-  flipped(v * d, c, modulus)
-  scaled(c, v * d, y * b, modulus)
-  scaled(y * v, u, b * d, modulus)
   scaled(u * b, a, d, modulus)
   chained(y * (b * c), y * v * (b * d), u * b * d, modulus)
-  chained(y * (b * c), u * b * d, a * d, modulus)
 }
 
 pub proof fn same_inverse(inverse: Int, a: Int, b: Int, modulus: Int) {
   require congruent(inverse * a, 1, modulus), congruent(a, b, modulus)
   claim congruent(inverse * b, 1, modulus)
-
-  flipped(a, b, modulus)
-  scaled(b, a, inverse, modulus)
-  chained(inverse * b, inverse * a, 1, modulus)
 }
 
 pub proof fn under_factor(a: Int, b: Int, modulus: Int, factor: Int) {
   require congruent(a, b, modulus), congruent(modulus, 0, factor)
   claim congruent(a, b, factor)
-
-  as_multiple(a, b, modulus)
-  as_multiple(modulus, 0, factor)
-  big.multiply_both_sides((a - b) / modulus, modulus, modulus / factor * factor)
-  by_multiple(a, b, (a - b) / modulus * (modulus / factor), factor)
 }

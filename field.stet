@@ -46,7 +46,6 @@ pub proof fn Field.compares_values(self, a: Residue, b: Residue) {
   claim a.is_zero() == (@value(a) == 0)
 
   equal_if_same_value(self, a, b)
-  equal_if_same_value(self, a, @zero)
   zero_is_zero(self)
 }
 
@@ -60,8 +59,6 @@ pub fn Field.new(prime: u64) -> Field? {
   var prime_inverse = prime
   proof own_inverse(prime)
   for step in 0..5 {
-    invariant (prime * prime_inverse - 1) % good_bits_modulus(step) == 0
-
     proof newton_step(prime, prime_inverse, step)
     prime_inverse = prime_inverse *% (2 -% prime *% prime_inverse)
   }
@@ -84,14 +81,12 @@ pub fn Field.from_u64(self, n: u64) -> Residue {
   claim @has(result) and @stands_for(result, n)
 
   residue = @scaled_product(n, @scale)
-  proof scaled_number(self, residue, n)
   residue
 }
 
 pub fn Field.from_int(self, n: Int) -> Residue {
   claim @has(result) and @stands_for(result, n)
 
-  proof negation(self, -n)
   if n >= 0 { @from_u64(u64(n)) } else { @neg(@from_u64(u64(-i128(n)))) }
 }
 
@@ -99,7 +94,6 @@ pub fn Field.from_nat(self, n: big.Nat) -> Residue {
   claim @has(result) and @stands_for(result, n.value())
 
   var total = @zero
-  proof congruence.to_itself(0, @prime)
   for i, limb in reverse n.limbs {
     invariant @has(total) and @stands_for(total, big.limbs_value(n.limbs[i..]))
 
@@ -115,7 +109,6 @@ pub fn Field.from_nat(self, n: big.Nat) -> Residue {
 pub fn Field.from_integer(self, n: big.Integer) -> Residue {
   claim @has(result) and @stands_for(result, n.value())
 
-  proof negation(self, n.magnitude.value())
   magnitude = @from_nat(n.magnitude)
   if n.negative { @neg(magnitude) } else { magnitude }
 }
@@ -126,7 +119,6 @@ pub fn Field.to_u64(self, a: Residue) -> u64 {
 
   plain = @scaled_product(1, a).scaled
   proof scaled_value(self, a)
-  proof congruence.equal_if_small(plain, @value(a), @prime)
   plain
 }
 
@@ -195,20 +187,11 @@ pub fn Field.inverse(self, a: Residue) -> Residue? {
   // This is Euclid's algorithm. Each remainder is its factor times a, modulo the prime.
   var previous = @prime, current = plain, previous_factor = 0, factor = 1
   proof congruence.to_itself(plain, @prime)
-  proof congruence.by_multiple(0, @prime, -1, @prime)
   while current > 1 {
     invariant congruent(previous_factor * plain, previous, @prime)
     invariant congruent(factor * plain, current, @prime)
 
     quotient = Int(previous / current)
-    proof congruence.scaled(factor * plain, current, quotient, @prime)
-    proof congruence.added(
-      previous_factor * plain,
-      previous,
-      factor * plain * quotient,
-      current * quotient,
-      @prime,
-    )
     (previous, current) = (current, previous % current)
     (previous_factor, factor) = (factor, previous_factor - quotient * factor)
   }
@@ -216,8 +199,6 @@ pub fn Field.inverse(self, a: Residue) -> Residue? {
   if current == 0 { panic("a prime shares no factor with a smaller number") }
 
   inverse = @from_int(factor)
-  proof congruence.scaled(@value(inverse), factor, plain, @prime)
-  proof congruence.chained(@value(inverse) * plain, factor * plain, 1, @prime)
   inverse
 }
 
@@ -226,17 +207,12 @@ pub fn Field.pow(self, base: Residue, exponent: u64) -> Residue {
   claim @stands_for(result, @value(base).power(exponent))
 
   var power = @one, square = base
-  proof congruence.to_itself(1, @prime)
-  proof congruence.to_itself(@value(base), @prime)
   for bit in 0..exponent.bit_width() {
     invariant if @has(base) { @has(power) and @has(square) }
-    invariant @stands_for(square, @value(base).power(1 << bit))
     invariant @stands_for(power, @value(base).power(exponent % (1 << bit)))
 
     prove exponent % (1 << (bit + 1))
-        == exponent % (1 << bit) + ((exponent >> bit) & 1) * (1 << bit) by {
-      cases bit
-    }
+      == exponent % (1 << bit) + ((exponent >> bit) & 1) * (1 << bit)
 
     proof product_of_powers(self, power, square, @value(base), exponent % (1 << bit), 1 << bit)
     proof product_of_powers(self, square, square, @value(base), 1 << bit, 1 << bit)

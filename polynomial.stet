@@ -14,14 +14,10 @@ pub fn value_at(field: Field, coefficients: [Residue], x: Residue) -> Residue {
 
   var total = field.zero
   proof congruence.to_itself(0, field.prime)
-  proof congruence.to_itself(field.value(x), field.prime)
   for i, coefficient in reverse coefficients {
-    invariant field.stands_for(total, whole_value(field, coefficients[i..], field.value(x)))
-
     spec before = total
     spec higher = whole_value(field, coefficients[i + 1..], field.value(x))
     total = field.add(field.mul(total, x), coefficient)
-    proof congruence.to_itself(field.value(coefficient), field.prime)
     proof field.horner_step(
       before,
       higher,

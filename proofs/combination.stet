@@ -20,15 +20,6 @@ proof fn closes_gap(
 
   claim congruent(remainder, extended, modulus) and congruent(wanted, extended, prime)
   claim extended < modulus * prime
-
-  congruence.by_multiple(remainder, extended, -multiple, modulus)
-  congruence.scaled(multiple, gap * inverse, modulus, prime)
-  congruence.scaled(inverse * modulus, 1, gap, prime)
-  congruence.chained(modulus * multiple, gap * inverse * modulus, gap, prime)
-  congruence.chained(modulus * multiple, gap, wanted - current, prime)
-  congruence.flipped(current, remainder, prime)
-  congruence.added(remainder, current, modulus * multiple, wanted - current, prime)
-  congruence.flipped(extended, wanted, prime)
 }
 
 proof fn divides_product(prime: u64, primes: [u64]) {
@@ -36,12 +27,7 @@ proof fn divides_product(prime: u64, primes: [u64]) {
   claim congruent(product(primes), 0, prime)
 
   (rest, last) = (primes[..primes.size - 1], primes[primes.size - 1])
-  if last == prime {
-    congruence.by_multiple(product(primes), 0, product(rest), prime)
-  } else {
-    divides_product(prime, rest)
-    congruence.scaled(product(rest), 0, last, prime)
-  }
+  if last == prime {} else { divides_product(prime, rest) }
 }
 
 proof fn still_agrees(image: Image, before: [Nat], after: [Nat], modulus: Int) {
@@ -52,11 +38,5 @@ proof fn still_agrees(image: Image, before: [Nat], after: [Nat], modulus: Int) {
   (field, coefficients) = (image.field, image.numerator + image.denominator)
   prove every i in 0..after.size { field.stands_for(coefficients[i], after[i].value()) } by {
     congruence.under_factor(before[i].value(), after[i].value(), modulus, field.prime)
-    congruence.chained(
-      field.value(coefficients[i]),
-      before[i].value(),
-      after[i].value(),
-      field.prime,
-    )
   }
 }

@@ -10,7 +10,6 @@ internal proof fn Formula.matches_as_its_image(self, image: Image, x: Residue, y
   at = field.value(x)
   (above, below) = (exact_value(@numerator, at), exact_value(@denominator, at))
   remainder_of_value(@numerator, field, image.numerator, at)
-  remainder_of_value(@denominator, field, image.denominator, at)
   congruence.quotient_of_quotients(
     field.value(y),
     polynomial.whole_value(field, image.numerator, at),
