@@ -105,8 +105,7 @@ fn Combination.merge(edit self, image: Image) {
   claim @primes == old @primes + [image.field.prime] and @images == old @images + [image]
 
   field = image.field
-  modulus_residue = field.from_nat(@modulus)
-  inverse = field.inverse(modulus_residue) else panic("no prime is used twice")
+  inverse = field.inverse(field.from_nat(@modulus)) else panic("no prime is used twice")
 
   coefficients = image.numerator + image.denominator
   for i, wanted in coefficients {
@@ -141,19 +140,8 @@ fn extend(edit remainder: Nat, modulus: Nat, field: Field, inverse: Residue, wan
   proved require congruent(field.value(inverse) * modulus.value(), 1, field.prime)
   claim is_extension(remainder, old remainder, modulus, field, wanted)
 
-  current = field.from_nat(remainder)
-  gap = field.sub(wanted, current)
+  gap = field.sub(wanted, field.from_nat(remainder))
   multiple = field.to_u64(field.mul(gap, inverse))
-  proof closes_gap(
-    remainder.value(),
-    modulus.value(),
-    field.value(wanted),
-    field.value(current),
-    field.value(gap),
-    field.value(inverse),
-    multiple,
-    field.prime,
-  )
   if multiple != 0 {
     remainder = remainder.add(modulus.mul(Nat.from_u64(multiple)))
   }

@@ -2,8 +2,6 @@
 
 // True if a and b differ by a multiple of the modulus.
 pub spec fn congruent(a: Int, b: Int, modulus: Int) -> Bool {
-  opaque
-
   modulus > 0 and (a - b) % modulus == 0
 }
 
@@ -19,60 +17,14 @@ pub spec fn is_quotient(quotient: Int, top: Int, bottom: Int, modulus: Int) -> B
   has_inverse(bottom, modulus) and congruent(quotient * bottom, top, modulus)
 }
 
-pub proof fn by_multiple(a: Int, b: Int, multiple: Int, modulus: Int) {
-  require modulus > 0, a - b == multiple * modulus
-  claim congruent(a, b, modulus)
-}
-
-pub proof fn as_multiple(a: Int, b: Int, modulus: Int) {
-  require congruent(a, b, modulus)
-  claim modulus > 0 and a == b + (a - b) / modulus * modulus
-}
-
-pub proof fn to_itself(a: Int, modulus: Int) {
-  require modulus > 0
-  claim congruent(a, a, modulus)
-}
-
-pub proof fn to_remainder(a: Int, modulus: Int) {
-  require modulus > 0
-  claim congruent(a % modulus, a, modulus)
-}
-
-pub proof fn flipped(a: Int, b: Int, modulus: Int) {
-  require congruent(a, b, modulus)
-  claim congruent(b, a, modulus)
-}
-
 pub proof fn chained(a: Int, b: Int, c: Int, modulus: Int) {
   require congruent(a, b, modulus), congruent(b, c, modulus)
   claim congruent(a, c, modulus)
 }
 
-pub proof fn added(a: Int, b: Int, c: Int, d: Int, modulus: Int) {
-  require congruent(a, b, modulus), congruent(c, d, modulus)
-  claim congruent(a + c, b + d, modulus) and congruent(a - c, b - d, modulus)
-}
-
 pub proof fn scaled(a: Int, b: Int, factor: Int, modulus: Int) {
   require congruent(a, b, modulus)
   claim congruent(a * factor, b * factor, modulus)
-}
-
-pub proof fn multiplied(a: Int, b: Int, c: Int, d: Int, modulus: Int) {
-  require congruent(a, b, modulus), congruent(c, d, modulus)
-  claim congruent(a * c, b * d, modulus)
-}
-
-pub proof fn equal_if_small(a: Int, b: Int, modulus: Int) {
-  require congruent(a, b, modulus), 0 <= a < modulus, 0 <= b < modulus
-  claim a == b
-}
-
-pub proof fn times_inverse(quotient: Int, top: Int, bottom: Int, inverse: Int, modulus: Int) {
-  require 0 <= inverse < modulus, congruent(inverse * bottom, 1, modulus)
-  require congruent(quotient, top * inverse, modulus)
-  claim is_quotient(quotient, top, bottom, modulus)
 }
 
 // If n is congruent to a product of two numbers that can be divided by, then it can be too.
@@ -93,14 +45,7 @@ pub proof fn whole_quotient(n: Int, modulus: Int) {
   require modulus > 1
   claim is_quotient(n, n, 1, modulus)
 
-  to_itself(1, modulus)
-}
-
-// The quotient of a / b is also that of c / d, if their parts are congruent.
-pub proof fn same_quotient(quotient: Int, a: Int, b: Int, c: Int, d: Int, modulus: Int) {
-  require modulus > 1, is_quotient(quotient, a, b, modulus)
-  require congruent(a, c, modulus), congruent(b, d, modulus)
-  claim is_quotient(quotient, c, d, modulus)
+  prove has_inverse(1, modulus) by { is_inverse(1, 1, modulus) }
 }
 
 // u is a / b, and v is c / d.
@@ -128,17 +73,11 @@ pub proof fn quotient_of_quotients(
   claim is_quotient(y, a * d, b * c, modulus)
 
   inverse_of_product(v, d, c, modulus)
-  to_itself(b * c, modulus)
   scaled(u * b, a, d, modulus)
   chained(y * (b * c), y * v * (b * d), u * b * d, modulus)
 }
 
-pub proof fn same_inverse(inverse: Int, a: Int, b: Int, modulus: Int) {
-  require congruent(inverse * a, 1, modulus), congruent(a, b, modulus)
-  claim congruent(inverse * b, 1, modulus)
-}
-
-pub proof fn under_factor(a: Int, b: Int, modulus: Int, factor: Int) {
-  require congruent(a, b, modulus), congruent(modulus, 0, factor)
-  claim congruent(a, b, factor)
+proof fn is_inverse(inverse: Int, n: Int, modulus: Int) {
+  require 0 <= inverse < modulus, congruent(inverse * n, 1, modulus)
+  claim has_inverse(n, modulus)
 }

@@ -27,11 +27,7 @@ pub type Field {
   claim @value(@zero) == 0 and @value(@one) == 1 and @stands_for(@scale, 1 << 64)
 
 // The plain number that a residue stands for, which is what `to_u64` returns.
-pub spec fn Field.value(self, a: Residue) -> Int {
-  opaque
-
-  unscaled(a.scaled, @prime, @prime_inverse)
-}
+pub spec fn Field.value(self, a: Residue) -> Int { unscaled(a.scaled, @prime, @prime_inverse) }
 
 // True if the residue is the remainder of n.
 pub spec fn Field.stands_for(self, a: Residue, n: Int) -> Bool { congruent(@value(a), n, @prime) }
@@ -59,6 +55,9 @@ pub fn Field.new(prime: u64) -> Field? {
   var prime_inverse = prime
   proof own_inverse(prime)
   for step in 0..5 {
+    // The number of good bits is 3, 6, 12 and so on.
+    invariant (prime * prime_inverse - 1) % good_bits_modulus(step) == 0
+
     proof newton_step(prime, prime_inverse, step)
     prime_inverse = prime_inverse *% (2 -% prime *% prime_inverse)
   }
@@ -80,8 +79,7 @@ pub fn Field.new(prime: u64) -> Field? {
 pub fn Field.from_u64(self, n: u64) -> Residue {
   claim @has(result) and @stands_for(result, n)
 
-  residue = @scaled_product(n, @scale)
-  residue
+  @scaled_product(n, @scale)
 }
 
 pub fn Field.from_int(self, n: Int) -> Residue {
@@ -97,10 +95,7 @@ pub fn Field.from_nat(self, n: big.Nat) -> Residue {
   for i, limb in reverse n.limbs {
     invariant @has(total) and @stands_for(total, big.limbs_value(n.limbs[i..]))
 
-    spec before = total
-    spec high = big.limbs_value(n.limbs[i + 1..])
     total = @add(@mul(total, @scale), @from_u64(limb))
-    proof @horner_step(before, high, @scale, 1 << 64, @from_u64(limb), limb)
   }
 
   total
@@ -117,16 +112,14 @@ pub fn Field.from_integer(self, n: big.Integer) -> Residue {
 pub fn Field.to_u64(self, a: Residue) -> u64 {
   claim result == @value(a) and result < @prime
 
-  plain = @scaled_product(1, a).scaled
   proof scaled_value(self, a)
-  plain
+  @scaled_product(1, a).scaled
 }
 
 pub fn Field.add(self, a: Residue, b: Residue) -> Residue {
   claim @stands_for(result, @value(a) + @value(b))
   claim if @has(a) and @has(b) { @has(result) }
 
-  proof scaled_sums(self, a, b)
   sum = a.scaled + b.scaled
   Residue { scaled: if sum >= @prime { sum - @prime } else { sum } }
 }
@@ -135,7 +128,6 @@ pub fn Field.sub(self, a: Residue, b: Residue) -> Residue {
   claim @stands_for(result, @value(a) - @value(b))
   claim if @has(a) and @has(b) { @has(result) }
 
-  proof scaled_sums(self, a, b)
   @difference(a.scaled, b.scaled)
 }
 
@@ -150,9 +142,7 @@ pub fn Field.mul(self, a: Residue, b: Residue) -> Residue {
   claim @stands_for(result, @value(a) * @value(b))
   claim if @has(b) { @has(result) }
 
-  product = @scaled_product(a.scaled, b)
-  proof scaled_factor(self, product, a, @value(b))
-  product
+  @scaled_product(a.scaled, b)
 }
 
 // Returns none if b is zero.
@@ -164,13 +154,6 @@ pub fn Field.div(self, a: Residue, b: Residue) -> Residue? {
 
   inverse = try @inverse(b)
   proof scaled_value(self, inverse)
-  proof congruence.times_inverse(
-    @value(@mul(a, inverse)),
-    @value(a),
-    @value(b),
-    @value(inverse),
-    @prime,
-  )
   @mul(a, inverse)
 }
 
@@ -186,7 +169,6 @@ pub fn Field.inverse(self, a: Residue) -> Residue? {
 
   // This is Euclid's algorithm. Each remainder is its factor times a, modulo the prime.
   var previous = @prime, current = plain, previous_factor = 0, factor = 1
-  proof congruence.to_itself(plain, @prime)
   while current > 1 {
     invariant congruent(previous_factor * plain, previous, @prime)
     invariant congruent(factor * plain, current, @prime)
@@ -198,8 +180,7 @@ pub fn Field.inverse(self, a: Residue) -> Residue? {
 
   if current == 0 { panic("a prime shares no factor with a smaller number") }
 
-  inverse = @from_int(factor)
-  inverse
+  @from_int(factor)
 }
 
 pub fn Field.pow(self, base: Residue, exponent: u64) -> Residue {
@@ -209,6 +190,9 @@ pub fn Field.pow(self, base: Residue, exponent: u64) -> Residue {
   var power = @one, square = base
   for bit in 0..exponent.bit_width() {
     invariant if @has(base) { @has(power) and @has(square) }
+
+    // The square is the power that the next bit stands for.
+    invariant @stands_for(square, @value(base).power(1 << bit))
     invariant @stands_for(power, @value(base).power(exponent % (1 << bit)))
 
     prove exponent % (1 << (bit + 1))

@@ -77,10 +77,9 @@ pub fn Fraction.modulo(self, field: Field) -> Residue? {
   claim (result is none) == congruent(@denominator.value(), 0, field.prime)
   claim if result is some(residue) { @has_remainder(field, residue) }
 
-  (above, below) = (field.from_integer(@numerator), field.from_nat(@denominator))
-  residue = field.div(above, below)
-  proof field.division(above, @numerator.value(), below, @denominator.value())
-  residue
+  below = field.from_nat(@denominator)
+  prove (field.value(below) == 0) == congruent(@denominator.value(), 0, field.prime)
+  field.div(field.from_integer(@numerator), below)
 }
 
 fn reduced(numerator: Integer, denominator: Nat) -> Fraction {

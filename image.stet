@@ -15,11 +15,10 @@ pub fn Image.at(self, x: Residue) -> Residue? {
   claim (result is none) == congruent(bottom, 0, @field.prime)
   claim if result is some(y) { is_quotient(@field.value(y), top, bottom, @field.prime) }
 
-  above = polynomial.value_at(@field, @numerator, x)
-  below = polynomial.value_at(@field, @denominator, x)
-  y = @field.div(above, below)
-  proof @field.division(above, top, below, bottom)
-  y
+  @field.div(
+    polynomial.value_at(@field, @numerator, x),
+    polynomial.value_at(@field, @denominator, x),
+  )
 }
 
 // The degrees of a ratio's two polynomials. That of the zero polynomial is -1.

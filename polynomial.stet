@@ -1,6 +1,5 @@
 // Polynomials modulo a prime. Item i of a list is the coefficient of x^i.
 
-import ./congruence
 import ./field { Field, Residue }
 
 // The polynomial's value as a whole number, with no remainder taken.
@@ -13,19 +12,11 @@ pub fn value_at(field: Field, coefficients: [Residue], x: Residue) -> Residue {
   claim field.stands_for(result, whole_value(field, coefficients, field.value(x)))
 
   var total = field.zero
-  proof congruence.to_itself(0, field.prime)
   for i, coefficient in reverse coefficients {
-    spec before = total
-    spec higher = whole_value(field, coefficients[i + 1..], field.value(x))
+    // This is Horner's rule.
+    invariant field.stands_for(total, whole_value(field, coefficients[i..], field.value(x)))
+
     total = field.add(field.mul(total, x), coefficient)
-    proof field.horner_step(
-      before,
-      higher,
-      x,
-      field.value(x),
-      coefficient,
-      field.value(coefficient),
-    )
   }
 
   total

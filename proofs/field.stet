@@ -18,12 +18,6 @@ proof fn scaled_value(field: Field, a: Residue) {
   claim congruent(a.scaled, field.value(a) * (1 << 64), field.prime)
 }
 
-// A residue stands for n if it's congruent to something that's congruent to n * 2^64.
-proof fn stands_by_way_of(field: Field, a: Residue, middle: Int, n: Int) {
-  require congruent(a.scaled, middle, field.prime), congruent(middle, n * (1 << 64), field.prime)
-  claim field.stands_for(a, n)
-}
-
 proof fn equal_if_same_value(field: Field, a: Residue, b: Residue) {
   require field.has(a), field.has(b)
   claim if field.value(a) == field.value(b) { a == b }
@@ -85,34 +79,6 @@ proof fn constants(prime: Int, inverse: Int, one: Int, scale: Int) {
   unscaled_number(one, 1, prime, inverse)
 }
 
-proof fn scaled_factor(field: Field, product: Residue, a: Residue, factor: Int) {
-  require congruent(product.scaled, a.scaled * factor, field.prime)
-  claim field.stands_for(product, field.value(a) * factor)
-}
-
-proof fn scaled_sums(field: Field, a: Residue, b: Residue) {
-  claim every sum: Residue {
-    if sum.scaled == a.scaled + b.scaled or sum.scaled == a.scaled + b.scaled - field.prime {
-      field.stands_for(sum, field.value(a) + field.value(b))
-    }
-  } by {
-    stands_by_way_of(field, sum, a.scaled + b.scaled, field.value(a) + field.value(b))
-  }
-
-  claim every rest: Residue {
-    if rest.scaled == a.scaled - b.scaled or rest.scaled == a.scaled - b.scaled + field.prime {
-      field.stands_for(rest, field.value(a) - field.value(b))
-    }
-  } by {
-    congruence.by_multiple(
-      rest.scaled,
-      a.scaled - b.scaled,
-      if rest.scaled == a.scaled - b.scaled { 0 } else { 1 },
-      field.prime,
-    )
-  }
-}
-
 proof fn reduction(field: Field, a: u64, b: Residue, multiple: u64, reduced: Int) {
   spec high = a * b.scaled / (1 << 64) - multiple * field.prime / (1 << 64)
 
@@ -124,28 +90,9 @@ proof fn reduction(field: Field, a: u64, b: Residue, multiple: u64, reduced: Int
   prove multiple * field.prime % (1 << 64) == a * b.scaled % (1 << 64)
 }
 
-pub proof fn Field.horner_step(self, a: Residue, m: Int, b: Residue, n: Int, c: Residue, k: Int) {
-  require @stands_for(a, m), @stands_for(b, n), @stands_for(c, k)
-  require @add(@mul(a, b), c) returns _
-  claim if @add(@mul(a, b), c) returns sum { @stands_for(sum, m * n + k) }
-}
-
 proof fn product_of_powers(field: Field, a: Residue, b: Residue, base: Int, m: Int, n: Int) {
   require m >= 0, n >= 0, field.stands_for(a, base.power(m)), field.stands_for(b, base.power(n))
   claim field.stands_for(field.mul(a, b), base.power(m + n))
 
   power_of_sum(base, m, n)
-}
-
-// What `div` claims of two residues, it claims of any numbers that they stand for.
-pub proof fn Field.division(self, a: Residue, top: Int, b: Residue, bottom: Int) {
-  require @stands_for(a, top), @stands_for(b, bottom), @div(a, b) returns _
-  claim if @div(a, b) returns answer { (answer is none) == congruent(bottom, 0, @prime) }
-  claim if @div(a, b) returns some(quotient) { is_quotient(@value(quotient), top, bottom, @prime) }
-
-  if @div(a, b) is some(quotient) {
-    congruence.same_quotient(@value(quotient), @value(a), @value(b), top, bottom, @prime)
-  }
-
-  if congruent(bottom, 0, @prime) { congruence.chained(@value(b), bottom, 0, @prime) }
 }
