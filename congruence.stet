@@ -17,14 +17,9 @@ pub spec fn is_quotient(quotient: Int, top: Int, bottom: Int, modulus: Int) -> B
   has_inverse(bottom, modulus) and congruent(quotient * bottom, top, modulus)
 }
 
-pub proof fn chained(a: Int, b: Int, c: Int, modulus: Int) {
+proof fn chained(a: Int, b: Int, c: Int, modulus: Int) {
   require congruent(a, b, modulus), congruent(b, c, modulus)
   claim congruent(a, c, modulus)
-}
-
-pub proof fn scaled(a: Int, b: Int, factor: Int, modulus: Int) {
-  require congruent(a, b, modulus)
-  claim congruent(a * factor, b * factor, modulus)
 }
 
 // If n is congruent to a product of two numbers that can be divided by, then it can be too.
@@ -73,8 +68,6 @@ pub proof fn quotient_of_quotients(
   claim is_quotient(y, a * d, b * c, modulus)
 
   inverse_of_product(v, d, c, modulus)
-  scaled(u * b, a, d, modulus)
-  chained(y * (b * c), y * v * (b * d), u * b * d, modulus)
 }
 
 proof fn is_inverse(inverse: Int, n: Int, modulus: Int) {

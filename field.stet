@@ -112,7 +112,6 @@ pub fn Field.from_integer(self, n: big.Integer) -> Residue {
 pub fn Field.to_u64(self, a: Residue) -> u64 {
   claim result == @value(a) and result < @prime
 
-  proof scaled_value(self, a)
   @scaled_product(1, a).scaled
 }
 

@@ -40,7 +40,6 @@ proof fn remainder_of_value(coefficients: [Fraction], field: Field, residues: [R
     rest = exact_value(coefficients[1..], x)
     higher = polynomial.whole_value(field, residues[1..], x)
     remainder_of_value(coefficients[1..], field, residues[1..], x)
-    congruence.scaled(higher * rest.bottom, rest.top, x, field.prime)
     congruence.sum_of_quotients(
       field.value(residues[0]),
       coefficients[0].numerator.value(),
