@@ -110,3 +110,11 @@ test "every table of five values modulo 7 gives a reduced ratio" {
     expect image.denominator.size - 1 + missed <= most
   }
 }
+
+test "a table of all seven values modulo 7 gives a reduced ratio" (values: [u8; 7]) {
+  field = field_of(7)
+  expected = Degrees { numerator: each(0..3), denominator: each(0..3) }
+  var fraction = ContinuedFraction.new(field, expected)
+  for x, y in values { _ = fraction.fit(field.from_int(x), field.from_int(y)) }
+  expect not share_a_factor(fraction.image())
+}

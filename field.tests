@@ -78,3 +78,8 @@ test "every witness is needed to refuse some composite" {
 
   expect witnesses.has(witness) and Field.new(p * (2 * p - 1)) is none
 }
+
+// The test squares a witness once for each factor of 2 in prime - 1.
+test "a prime just above a multiple of a high power of two makes a field" {
+  expect Field.new(each(u64(119 << 23), 29 << 57) + 1) is not none
+}
