@@ -60,7 +60,11 @@ pub fn recover<E>(
     max(result.formula.numerator.size, result.formula.denominator.size) - 1 <= options.max_degree
   }
 
-  // The formula is the one that was lifted under the primes that are reported.
+  // Only fits are combined, and the formula is lifted under the primes that are reported.
+  claim before Combination.add(_, added) {
+    last fit_image(_, _, _, _) returned some(image) and image == added
+  } except [calculation]
+
   claim if succeeds {
     last Combination.candidate(combined) returned some(formula)
       and formula == result.formula
