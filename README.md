@@ -75,15 +75,47 @@ degree. These times are from bench/main.stet on one core, and include its calcul
 | 1,000 and 1,000 | 7,840 | 504,758 | 252 | 14 s |
 
 ## What's proved
-- A formula is returned only if it has just matched `checks` samples in a row, under a prime that
-  isn't among the `primes` that built it. Working out the formula's value for that comparison, and
-  that the points are fresh, are only tested.
-- When a prime's fit is combined, the prime is kept exactly if neither of its degrees is below an
-  earlier prime's. The earlier primes are dropped exactly if it has a higher degree.
-- The counts of samples and primes never pass their budgets. That each call is counted is only
-  tested.
+These hold for any options and any calculation. None of them says that a formula is found.
+- **The check.** A formula is returned only if it has just matched `checks` samples, with no
+  mismatch, under a prime that isn't among the `primes` that built it. A match means that the
+  formula's exact value at that point is a fraction whose remainder is the calculation's answer.
+  That no point is used twice is only tested.
+- **Skipped points.** Only a value that the calculation has just given is fitted or checked, so a
+  skipped point never is.
+- **Stopping.** A fit ends only when it has reported `checks` agreements in a row, and no call
+  follows a check that passed. That it reports an agreement when it should is only tested.
+- **Unlucky primes.** No prime's fit has a higher degree than the formula, and a prime whose fit has
+  a lower one isn't among the `primes`. Each coefficient is lifted from the one number, below the
+  product of those primes, that agrees with all of their fits. The fits themselves, and the lifting
+  from that number to a fraction, are only tested.
+- **Budgets.** The calculation is never called more than `max_samples` times, the count of primes
+  stays within `max_primes`, and a formula's degrees are within `max_degree`. `samples` and
+  `skipped` count the calls exactly, in a result and in `Exhausted`.
+- **The field.** `add`, `sub`, `neg`, `mul`, `pow`, `div`, `inverse`, the conversions and
+  `Fraction.modulo` give the right remainder. The three that divide return none exactly if the
+  divisor's remainder is zero. `==` and `is_zero` go by the value, for residues of one field.
+- **A formula's ends.** Neither list ends with a zero, and the denominator ends with 1.
 
-The rest is only tested: the modular arithmetic and the search for fractions against plain versions,
-and that the formula is found, exact and reduced against generated formulas whose answer is known.
-So are skipped points, early stopping and the degree budget. Overflows and indexes that aren't
-proved safe are checked at run time.
+The proofs are about calls that return or fail, so they don't rule out a panic or an endless loop.
+They rely on the claims of Stet's `big` and `random`. They see the calculation through the one-line
+function `ask` in sampler.stet. It's only tested that `ask` calls it once and passes its answer on,
+and that nothing else calls it.
+
+## What's checked at run time
+If one of these fails, which would be a bug in the package, it panics and returns nothing.
+- Every `Fraction` is in lowest terms, according to `big`'s gcd, which is itself only tested.
+- Every `Formula`'s two polynomials share no factor, by Euclid's algorithm under a prime that built
+  it. It's proved that no `Formula` gets around that check, supposing that the check returns. The
+  check itself is only tested.
+- A number that's inverted shares no factor with the prime, so the proof of `inverse` doesn't rest
+  on the test for primes.
+- Overflows and indexes that aren't proved safe.
+
+## What's only tested
+- That the formula is found and is the right one, against generated formulas whose answer is known,
+  and that a budget only runs out when it has to.
+- The fit and the search for fractions, against small cases and plain versions.
+- That `Field.new` accepts exactly the odd primes, with a composite for each of its seven witnesses.
+- That the seed chooses the primes and the points, that they're spread over their whole ranges, and
+  that the defaults are those above.
+- The arithmetic of fractions, `formula.at` and a formula's text.
