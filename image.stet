@@ -15,10 +15,11 @@ pub fn Image.at(self, x: Residue) -> Residue? {
   claim (result is none) == congruent(bottom, 0, @field.prime)
   claim if result is some(y) { is_quotient(@field.value(y), top, bottom, @field.prime) }
 
-  @field.div(
-    polynomial.value_at(@field, @numerator, x),
-    polynomial.value_at(@field, @denominator, x),
-  )
+  below = polynomial.value_at(@field, @denominator, x)
+
+  // Without this step, the search for the first claim's proof is a long one.
+  prove (@field.value(below) == 0) == congruent(bottom, 0, @field.prime)
+  @field.div(polynomial.value_at(@field, @numerator, x), below)
 }
 
 // The degrees of a ratio's two polynomials. That of the zero polynomial is -1.
