@@ -115,6 +115,22 @@ test "a run of skips sets a prime aside only if it's longer than max_skips" {
   expect found.primes_set_aside == run / (max_skips + 1)
 }
 
+test "a run of skips sets a prime aside even if it comes during a check" {
+  (max_skips, run) = (each(0..4), each(0..10))
+  var calls = 0
+  found = recover(
+    (_, x) => {
+      // The first prime's fit takes four calls, so the run starts with the check.
+      calls += 1
+      if 4 < calls <= 4 + run { none } else { x }
+    },
+    Options { max_skips },
+  )
+
+  expect "{found.formula}" == "x" and found.samples == 4 + run + 2
+  expect found.primes.size == 1 and found.primes_set_aside == run / (max_skips + 1)
+}
+
 test "skipped points are spent from the sample budget" {
   max_samples = each(0..10)
   var calls = 0
