@@ -36,6 +36,21 @@ fn expect_counts(calls: [Call], samples: Size, skipped: Size, options: Options) 
   expect Set.of(calls.map(call => (call.field.prime, call.field.to_u64(call.x)))).size == samples
 }
 
+// Returns the primes that divided by zero too many times in a row. None is used after that.
+fn expect_given_up(calls: [Call], options: Options) -> Set<u64> {
+  var given_up = Set<u64>(), runs = Map<u64, Int>()
+  for call in calls {
+    prime = call.field.prime
+    expect not given_up.has(prime)
+
+    edit run = runs.get_or_insert(prime, 0)
+    run = if call.y is none { run + 1 } else { 0 }
+    if run > options.max_skips { given_up.add(prime) }
+  }
+
+  given_up
+}
+
 fn expect_checked(calls: [Call], found: Recovery, options: Options) {
   checks = calls.filter(call => call.field.prime == found.check_prime and call.y is not none)
   expect checks.size == options.checks and checks.last() == calls.last()
@@ -63,10 +78,17 @@ test "whatever the calculation answers, budgets hold and a formula has matched i
     y
   }, options) catch e {
     expect_counts(calls, e.samples, e.skipped, options)
+    _ = expect_given_up(calls, options)
     return
   }
 
   expect_counts(calls, found.samples, found.skipped, options)
   expect_checked(calls, found, options)
+
+  // Each prime that was tried is reported in just one way.
+  used = Set.of(found.primes + [found.check_prime])
+  tried = Set.of(calls.map(call => call.field.prime))
+  expect not used.has_any(expect_given_up(calls, options))
+  expect tried.has_all(used) and found.primes_set_aside == tried.size - used.size
   expect max(found.formula.numerator.size, found.formula.denominator.size) <= max_degree + 1
 }
