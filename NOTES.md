@@ -18,7 +18,8 @@
    the calls stop once the fresh checks agree.
 
 ## Other rules
-- A prime that fails to confirm a formula goes on to help build the next one.
+- A prime that fails to confirm a formula goes on to help build the next one, unless it has
+  divided by zero more than `max_skips` times in a row.
 - A prime counts as set aside if it neither built the formula nor confirmed it.
 - A calculation that always divides by zero runs out of primes, and the failure says that every
   sample was skipped.

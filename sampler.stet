@@ -14,7 +14,8 @@ pub type Sampler {
   pub readonly samples: Size = 0,
   pub readonly skipped: Size = 0,
   pub readonly primes: Set<u64> = Set(),
-  points: Set<u64> = Set(),  // The points that have been tried under the latest prime.
+  points: Set<u64> = Set(),    // The points that have been tried under the latest prime.
+  is_set_aside: Bool = false,  // True once that prime has had too many skips in a row.
   // With a stream each, a seed's primes don't depend on how many points a calculation takes.
   prime_rng: random.Rng,
   point_rng: random.Rng,
@@ -62,6 +63,7 @@ pub fn Sampler.fresh_field(edit self) -> Field {
   }
 
   claim every prime in old @primes { @primes.has(prime) }
+  claim if succeeds { not @is_set_aside }
 
   if @primes.size >= @options.max_primes { fail @exhausted(:primes) }
 
@@ -70,12 +72,14 @@ pub fn Sampler.fresh_field(edit self) -> Field {
     if @primes.has(field.prime) { continue }
     @primes.add(field.prime)
     @points.clear()
+    @is_set_aside = false
     return field
   }
 }
 
 // Samples the calculation at a new point of the latest field, and skips points where it divides by
-// zero. Returns none if it keeps doing so, as it does if the prime divides one of its constants.
+// zero. Returns none if it keeps doing so, as it does if the prime divides one of its constants,
+// and from then on until the next prime.
 pub fn Sampler.fresh_sample<E>(
   edit self,
   field: Field,
@@ -98,9 +102,18 @@ pub fn Sampler.fresh_sample<E>(
     was_just_given(field, sample.x, sample.y)
   } except [calculation]
 
+  // One run of too many skips sets the prime aside, and it gets no call after that.
+  claim if succeeds { @is_set_aside == (result is none) }
   claim if succeeds and result is none {
-    calls_skipped() == calls_made() and calls_made() == old @options.max_skips + 1
+    calls_skipped() == calls_made()
+      and calls_made() == if old @is_set_aside { 0 } else { old @options.max_skips + 1 }
   } except [calculation]
+
+  claim before ask(_, _) {
+    not old @is_set_aside and calls_made() <= old @options.max_skips
+  } except [calculation]
+
+  if @is_set_aside { return none }
 
   for _ in 0..=@options.max_skips {
     if @samples >= @options.max_samples { fail @exhausted(:samples) }
@@ -111,6 +124,7 @@ pub fn Sampler.fresh_sample<E>(
     @skipped += 1
   }
 
+  @is_set_aside = true
   none
 }
 
