@@ -1,3 +1,5 @@
+import big { Integer }
+
 fn ratio(numerator: Int, denominator: Int) -> Fraction {
   Fraction.from_ints(numerator, denominator) else panic("the denominator isn't zero")
 }
@@ -67,4 +69,15 @@ fn with_roots(roots: [Root]) -> List<Int> {
 test "a formula is refused exactly if a zero is also a pole" (zeros: Roots, poles: Roots) {
   formula = checked(with_roots(zeros).map(n => 5 * n), with_roots(poles))
   expect (formula is none) == zeros.any(root => poles.has(root))
+}
+
+// The value has 300,000 bits in each part. One reduction of that takes well under a second.
+test "a formula of the highest default degree has a value in good time" {
+  one = Fraction.from_int(1)
+  formula = Formula.new(List.filled(1001, one), [one], field_of(101)) else panic("it's reduced")
+  (n, d) = (Integer.from_int(3).pow(190), Integer.from_int(2).pow(300))
+  x = Fraction.new(n, d) else panic("d isn't zero")
+
+  // This is the sum of a geometric series.
+  expect formula.at(x) == Fraction.new(n.pow(1001).sub(d.pow(1001)), n.sub(d).mul(d.pow(1000)))
 }
