@@ -81,3 +81,24 @@ test "a formula of the highest default degree has a value in good time" {
   // This is the sum of a geometric series.
   expect formula.at(x) == Fraction.new(n.pow(1001).sub(d.pow(1001)), n.sub(d).mul(d.pow(1000)))
 }
+
+fn over(numerator: Int, denominator: Integer) -> Fraction {
+  Fraction.new(Integer.from_int(numerator), denominator) else panic("the denominator isn't zero")
+}
+
+// A test is allowed a fixed number of steps. Each case needs a small part of them, unless the work
+// grows faster than the square of the value's length.
+test "a long value is found in good time, whether its point or its coefficients make it long" {
+  (point_bits, denominator_bits) = each((250, 0), (0, 250), (125, 125))
+  (two, one) = (Integer.from_int(2), Fraction.from_int(1))
+  x = over(-3, two.pow(point_bits))
+  long = List.filled_by(1000, k => over(1, two.pow(denominator_bits).add_int(k))) + [one]
+  short: List<Fraction> = [one]
+  (numerator, denominator) = each((long, short), (short, long))
+
+  field = field_of(9223372036854775783)
+  formula = Formula.new(numerator, denominator, field) else panic("one of the two is 1")
+  point = x.modulo(field) else panic("the prime is odd")
+  expected = formula.modulo(field)?.at(point) else panic("it isn't a pole")
+  expect formula.at(x)?.modulo(field) == expected
+}
