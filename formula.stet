@@ -133,10 +133,18 @@ fn polynomial_modulo(coefficients: [Fraction], field: Field) -> List<Residue>? {
   residues
 }
 
+// Estrin's scheme. Each round joins the terms in pairs, leaving a polynomial in the next of x^2,
+// x^4 and so on. Horner's rule would reduce a long fraction for every coefficient, but here only
+// the last few are long.
 fn polynomial_at(coefficients: [Fraction], x: Fraction) -> Fraction {
-  var total = Fraction.from_int(0)
-  for coefficient in reverse coefficients { total = total.mul(x).add(coefficient) }
-  total
+  var terms = copy coefficients, power = x
+  while terms.size > 1 {
+    terms = terms.chunks(2)
+      .map(pair => if pair is [low, high] { high.mul(power).add(low) } else { pair[0] })
+    if terms.size > 1 { power = power.mul(power) }
+  }
+
+  terms.first() else Fraction.from_int(0)
 }
 
 fn polynomial_text(coefficients: [Fraction], parameter: Str) -> Text {

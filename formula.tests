@@ -71,6 +71,24 @@ test "a formula is refused exactly if a zero is also a pole" (zeros: Roots, pole
   expect (formula is none) == zeros.any(root => poles.has(root))
 }
 
+// Horner's rule.
+fn plain_value(coefficients: [Fraction], x: Fraction) -> Fraction {
+  var total = Fraction.from_int(0)
+  for coefficient in reverse coefficients { total = total.mul(x).add(coefficient) }
+  total
+}
+
+type Divisor = Int where 1 <= it <= 12
+
+test "a polynomial's value agrees with the plain version" (
+  parts: List<(i8, Divisor)>,
+  top: i8,
+  bottom: Divisor,
+) {
+  (coefficients, x) = (parts.map(((n, d)) => ratio(n, d)), ratio(top, bottom))
+  expect polynomial_at(coefficients, x) == plain_value(coefficients, x)
+}
+
 // The value has 300,000 bits in each part. One reduction of that takes well under a second.
 test "a formula of the highest default degree has a value in good time" {
   one = Fraction.from_int(1)
