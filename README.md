@@ -79,7 +79,7 @@ These hold for any options and any calculation. None of them says that a formula
 - **The check.** A formula is returned only if it has just matched `checks` samples, with no
   mismatch, under a prime that isn't among the `primes` that built it. A match means that the
   formula's exact value at that point is a fraction whose remainder is the calculation's answer.
-  That no point is used twice is only tested.
+  No point is used twice under the same prime, so each of those samples is fresh.
 - **Skipped points.** Only a value that the calculation has just given is fitted or checked, so a
   skipped point never is.
 - **Stopping.** A fit ends only when it has reported `checks` agreements in a row, and no call

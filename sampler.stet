@@ -38,6 +38,18 @@ pub spec fn Sampler.has_counted_since(self, start: Sampler) -> Bool {
   @samples == start.samples + calls_made() and @skipped == start.skipped + calls_skipped()
 }
 
+// True if x isn't among the points tried so far, and no call since then has been at x.
+pub spec fn Sampler.is_fresh(self, field: Field, x: Residue) -> Bool {
+  not @points.has(u64(field.value(x)))
+    and every ask(_, earlier) returned _ { field.value(earlier) != field.value(x) }
+}
+
+// True if each call was in this field and has its point noted, and no earlier point is forgotten.
+pub spec fn Sampler.has_noted_since(self, start: Sampler, field: Field) -> Bool {
+  @points.has_all(start.points)
+    and every ask(asked, x) returned _ { asked == field and @points.has(u64(field.value(x))) }
+}
+
 pub fn Sampler.new(options: Options) -> Sampler {
   claim result.options == options
   claim result.samples == 0 and result.skipped == 0 and result.primes.is_empty()
@@ -102,6 +114,12 @@ pub fn Sampler.fresh_sample<E>(
     was_just_given(field, sample.x, sample.y)
   } except [calculation]
 
+  // No point is tried twice.
+  claim before ask(asked, x) { asked == field and (old self).is_fresh(field, x) } except [
+    calculation,
+  ]
+  claim if succeeds { @has_noted_since(old self, field) } except [calculation]
+
   // One run of too many skips sets the prime aside, and it gets no call after that.
   claim if succeeds { @is_set_aside == (result is none) }
   claim if succeeds and result is none {
@@ -116,6 +134,8 @@ pub fn Sampler.fresh_sample<E>(
   if @is_set_aside { return none }
 
   for _ in 0..=@options.max_skips {
+    invariant @has_noted_since(old self, field)
+
     if @samples >= @options.max_samples { fail @exhausted(:samples) }
 
     x = @fresh_point(field)
@@ -135,6 +155,9 @@ fn ask<E>(field: Field, x: Residue, calculation: fn(Field, Residue) -> Residue? 
 }
 
 fn Sampler.fresh_point(edit self, field: Field) -> Residue {
+  claim not (old @points).has(u64(field.value(result))) and @points.has(u64(field.value(result)))
+  claim @points.has_all(old @points)
+
   loop {
     point = u64(@point_rng.below(Int(field.prime)))
     if @points.has(point) { continue }

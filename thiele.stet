@@ -47,6 +47,13 @@ pub fn recover<E>(
       and field.prime == result.check_prime
   } except [calculation]
 
+  // No point is used twice under a prime, so every sample is fresh.
+  claim before sampling.ask(field, x) {
+    every sampling.ask(asked, earlier) returned _ {
+      asked.prime != field.prime or field.value(earlier) != field.value(x)
+    }
+  } except [calculation]
+
   // The calls stop once a check has passed.
   claim before sampling.ask(_, _) { passes_checks never returned true } except [calculation]
 
@@ -104,6 +111,7 @@ pub fn recover<E>(
       }
     }
 
+    invariant every sampling.ask(asked, _) returned _ { sampler.primes.has(asked.prime) }
     invariant sampler.options == options
     invariant sampler.samples == calls_made() and sampler.skipped == calls_skipped()
 
@@ -156,6 +164,11 @@ fn passes_checks<E>(
     old sampler.samples + calls_made() < old sampler.options.max_samples
   } except [calculation]
 
+  claim before sampling.ask(asked, x) {
+    asked == field and (old sampler).is_fresh(field, x)
+  } except [calculation]
+
+  claim if succeeds { sampler.has_noted_since(old sampler, field) } except [calculation]
   claim if succeeds { sampler.has_counted_since(old sampler) } except [calculation]
   claim if fails Exhausted(e) {
     sampler.has_counted_since(old sampler)
@@ -166,6 +179,7 @@ fn passes_checks<E>(
   image = formula.modulo(field) else return false
   for _ in 0..sampler.options.checks {
     invariant sampler.has_counted_since(old sampler) and sampler.options == old sampler.options
+    invariant sampler.has_noted_since(old sampler, field)
 
     sample = sampler.fresh_sample(field, calculation) else return false
     if image.at(sample.x) != sample.y { return false }
@@ -188,6 +202,11 @@ fn fit_image<E>(
     old sampler.samples + calls_made() < old sampler.options.max_samples
   } except [calculation]
 
+  claim before sampling.ask(asked, x) {
+    asked == field and (old sampler).is_fresh(field, x)
+  } except [calculation]
+
+  claim if succeeds { sampler.has_noted_since(old sampler, field) } except [calculation]
   claim if succeeds { sampler.has_counted_since(old sampler) } except [calculation]
   claim if fails Exhausted(e) {
     sampler.has_counted_since(old sampler)
@@ -212,6 +231,7 @@ fn fit_image<E>(
   var fraction = ContinuedFraction.new(field, expected), agreements = 0
   while agreements < sampler.options.checks {
     invariant sampler.has_counted_since(old sampler) and sampler.options == old sampler.options
+    invariant sampler.has_noted_since(old sampler, field)
     invariant agreements <= sampler.options.checks and ends_in_agreements(agreements)
 
     sample = try sampler.fresh_sample(field, calculation)
