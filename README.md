@@ -88,9 +88,10 @@ These hold for any options and any calculation. None of them says that a formula
   a lower one isn't among the `primes`. Each coefficient is lifted from the one number, below the
   product of those primes, that agrees with all of their fits. The fits themselves, and the lifting
   from that number to a fraction, are only tested.
-- **Budgets.** The calculation is never called more than `max_samples` times, the count of primes
-  stays within `max_primes`, and a formula's degrees are within `max_degree`. `samples` and
-  `skipped` count the calls exactly, in a result and in `Exhausted`.
+- **Budgets.** The calculation is never called more than `max_samples` times or under more than
+  `max_primes` primes, and a formula's degrees are within `max_degree`. `samples` and `skipped`
+  count the calls exactly, in a result and in `Exhausted`. `primes`, `primes_set_aside` and the
+  `check_prime` add up to the number of primes that were drawn.
 - **The field.** `add`, `sub`, `neg`, `mul`, `pow`, `div`, `inverse`, the conversions and
   `Fraction.modulo` give the right remainder. The three that divide return none exactly if the
   divisor's remainder is zero. `==` and `is_zero` go by the value, for residues of one field.
@@ -114,6 +115,7 @@ If one of these fails, which would be a bug in the package, it panics and return
 ## What's only tested
 - That the formula is found and is the right one, against generated formulas whose answer is known,
   and that a budget only runs out when it has to.
+- That a prime is set aside after more than `max_skips` skips in a row, and then never used.
 - The fit and the search for fractions, against small cases and plain versions.
 - That `Field.new` accepts exactly the odd primes, with a composite for each of its seven witnesses.
 - That the seed chooses the primes and the points, that they're spread over their whole ranges, and

@@ -28,6 +28,9 @@ pub spec fn calls_made() -> Int { ask.calls.size }
 
 pub spec fn calls_skipped() -> Int { ask.calls.count(call => call.result == some(none)) }
 
+// And this counts the primes that it has drawn.
+pub spec fn primes_drawn() -> Int { Sampler.fresh_field.calls.size }
+
 // True if the latest call of the calculation was at x in this field, and had the value y.
 pub spec fn was_just_given(field: Field, x: Residue, y: Residue) -> Bool {
   last ask(asked, at) returned some(answer) and asked == field and at == x and answer == y
@@ -75,7 +78,7 @@ pub fn Sampler.fresh_field(edit self) -> Field {
   }
 
   claim every prime in old @primes { @primes.has(prime) }
-  claim if succeeds { not @is_set_aside }
+  claim if succeeds { @primes.size == old @primes.size + 1 and not @is_set_aside }
 
   if @primes.size >= @options.max_primes { fail @exhausted(:primes) }
 

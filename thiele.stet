@@ -12,7 +12,7 @@ import ./field as fields
 import ./formula as formulas
 import ./fraction as fractions
 import ./image { Degrees, Image }
-import ./sampler as sampling { Sampler, calls_made, calls_skipped, was_just_given }
+import ./sampler as sampling { Sampler, calls_made, calls_skipped, primes_drawn, was_just_given }
 
 pub type Field = fields.Field
 pub type Residue = fields.Residue
@@ -56,6 +56,17 @@ pub fn recover<E>(
 
   // The calls stop once a check has passed.
   claim before sampling.ask(_, _) { passes_checks never returned true } except [calculation]
+
+  // Each call is under the latest prime, which is within the budget, and every prime is reported.
+  claim before sampling.ask(asked, _) {
+    last Sampler.fresh_field(_) returned field
+      and field == asked
+      and primes_drawn() <= options.max_primes
+  } except [calculation]
+
+  claim if succeeds {
+    result.primes.size + result.primes_set_aside + 1 == primes_drawn()
+  } except [calculation]
 
   claim if succeeds { not result.primes.has(result.check_prime) }
   claim if succeeds { result.samples <= options.max_samples }
@@ -112,7 +123,7 @@ pub fn recover<E>(
     }
 
     invariant every sampling.ask(asked, _) returned _ { sampler.primes.has(asked.prime) }
-    invariant sampler.options == options
+    invariant sampler.options == options and sampler.primes.size == primes_drawn()
     invariant sampler.samples == calls_made() and sampler.skipped == calls_skipped()
 
     field = sampler.fresh_field()
