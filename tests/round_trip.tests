@@ -1,7 +1,7 @@
 // Builds each calculation from roots, so that its reduced formula is known without any fitting.
 
 import big { Integer, Nat }
-import thiele { Field, Fraction, Options, Residue, recover }
+import thiele { Field, Fraction, Options, Recovery, Residue, recover }
 
 // With so few values, the two polynomials often share a root, or have one twice.
 type Root = Int where -3 <= it <= 3
@@ -44,6 +44,18 @@ fn over(numerator: Integer, denominator: Integer) -> Fraction {
   Fraction.new(numerator, denominator) else panic("the denominator is positive")
 }
 
+// Primes that are 48 bits longer than every coefficient leave no doubt about it, so the search has
+// to stop there, if not before.
+fn expect_no_prime_wasted(found: Recovery) {
+  coefficients = found.formula.numerator + found.formula.denominator
+  lengths = coefficients.map(c => c.numerator.magnitude.mul(c.denominator).bit_length())
+  longest = lengths.max() else panic("there's a denominator")
+
+  var earlier = Nat.from_u64(1)
+  for prime in found.primes[..found.primes.size - 1] { earlier = earlier.mul(Nat.from_u64(prime)) }
+  expect earlier.bit_length() <= longest + 48 and found.primes_set_aside == 0
+}
+
 test "the formula is the calculation with its common factors canceled" (
   zeros: Roots,
   poles: Roots,
@@ -69,6 +81,7 @@ test "the formula is the calculation with its common factors canceled" (
   expect found.formula.denominator
     == multiplied_out(without(poles, zeros), spacing).map(c => over(c, one))
   expect found.samples == calls and not found.primes.has(found.check_prime)
+  expect_no_prime_wasted(found)
 }
 
 test "coefficients with unrelated denominators need no more primes than the longest does" {
