@@ -1,6 +1,17 @@
 # Notes
 
 ## Open questions about the spec
+- May a remainder take two words? The spec says "word-sized", so a `Residue` doesn't know its field.
+  A calculation that keeps the constant 3 from its first call then gets a wrong formula, such as
+  x + 1611814455506123639/2^63 for x + 3, and it passes the check. Storing the prime in each
+  `Residue` would make that a panic every time. It would double a caller's matrices, and add about
+  3% to the benchmark's longest time.
+- Should the default seed be random? It's 0, so that runs repeat and the package needs no
+  permission. But then a calculation that's built on the first two primes, such as x + p*q, comes
+  back as "x", against rules 2 and 4, and running it again confirms nothing.
+- With thousands of primes, which matters more, samples or time? Fractions are sought after every
+  prime, so that no sample is wasted, and the time grows with the cube of their number. Seeking them
+  only when the primes have grown by 1% would make that the square, for up to 1% more samples.
 - The spec names no budgets. There are three, for samples, primes and degree, and the caller can
   change each.
 - It doesn't say how a formula is scaled. The denominator's leading coefficient is 1.

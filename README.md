@@ -36,7 +36,9 @@ two return none for a division by zero. Bring constants in with `from_int`, `fro
 
 - The calculation has to be the same ratio of polynomials under every prime.
 - A `Residue` only has a meaning in the field that made it. If you keep constants between calls,
-  make them again when `field.prime` changes.
+  make them again when `field.prime` changes. **The check can't catch this mistake.** In any other
+  field the residue stands for some fraction over 2^64, so you get a wrong formula with that
+  constant in it, or sometimes a panic.
 - It may be a closure, and it may fail. Its failure ends the search and is passed on to you.
 
 ## What you get
@@ -73,6 +75,9 @@ degree. These times are from bench/main.stet on one core, and include its calcul
 | 20 and 20 | 320 | 475 | 11 | 1.2 ms |
 | 100 and 100 | 7,840 | 51,158 | 252 | 0.6 s |
 | 1,000 and 1,000 | 7,840 | 504,758 | 252 | 14 s |
+
+If you raise `max_primes`, the time grows with the cube of the number of primes that are needed. A
+coefficient of 30,000 bits takes 0.5 s, and one of 120,000 bits takes 40 s.
 
 ## What's proved
 These hold for any options and any calculation. None of them says that a formula is found.
@@ -114,7 +119,8 @@ If one of these fails, which would be a bug in the package, it panics and return
 
 ## What's only tested
 - That the formula is found and is the right one, against generated formulas whose answer is known,
-  and that a budget only runs out when it has to.
+  that no more primes are used than its coefficients call for, and that a budget only runs out when
+  it has to.
 - That a prime is set aside after more than `max_skips` skips in a row, and then never used.
 - The fit and the search for fractions, against small cases and plain versions.
 - That `Field.new` accepts exactly the odd primes, with a composite for each of its seven witnesses.
