@@ -32,7 +32,8 @@ pub spec fn Field.value(self, a: Residue) -> Int { unscaled(a.scaled, @prime, @p
 // True if the residue is the remainder of n.
 pub spec fn Field.stands_for(self, a: Residue, n: Int) -> Bool { congruent(@value(a), n, @prime) }
 
-// True of each residue that this field makes from its own. One from another field may be too large.
+// True if the residue is one of this field's. Each operation claims it of its operands, which means
+// that a call with any other never returns.
 pub spec fn Field.has(self, a: Residue) -> Bool { a.scaled < @prime }
 
 // Within a field, `==` and `is_zero` go by the value.
@@ -110,42 +111,44 @@ pub fn Field.from_integer(self, n: big.Integer) -> Residue {
 
 // Returns the remainder as a plain number, from 0 to prime - 1.
 pub fn Field.to_u64(self, a: Residue) -> u64 {
+  claim @has(a)
   claim result == @value(a) and result < @prime
 
   @scaled_product(1, a).scaled
 }
 
 pub fn Field.add(self, a: Residue, b: Residue) -> Residue {
-  claim @stands_for(result, @value(a) + @value(b))
-  claim if @has(a) and @has(b) { @has(result) }
+  claim @has(a) and @has(b)
+  claim @has(result) and @stands_for(result, @value(a) + @value(b))
 
   sum = a.scaled + b.scaled
   Residue { scaled: if sum >= @prime { sum - @prime } else { sum } }
 }
 
 pub fn Field.sub(self, a: Residue, b: Residue) -> Residue {
-  claim @stands_for(result, @value(a) - @value(b))
-  claim if @has(a) and @has(b) { @has(result) }
+  claim @has(a) and @has(b)
+  claim @has(result) and @stands_for(result, @value(a) - @value(b))
 
   @difference(a.scaled, b.scaled)
 }
 
 pub fn Field.neg(self, a: Residue) -> Residue {
-  claim @stands_for(result, -@value(a))
-  claim if @has(a) { @has(result) }
+  claim @has(a)
+  claim @has(result) and @stands_for(result, -@value(a))
 
   @sub(@zero, a)
 }
 
 pub fn Field.mul(self, a: Residue, b: Residue) -> Residue {
-  claim @stands_for(result, @value(a) * @value(b))
-  claim if @has(b) { @has(result) }
+  claim @has(a) and @has(b)
+  claim @has(result) and @stands_for(result, @value(a) * @value(b))
 
   @scaled_product(a.scaled, b)
 }
 
 // Returns none if b is zero.
 pub fn Field.div(self, a: Residue, b: Residue) -> Residue? {
+  claim @has(a) and @has(b)
   claim (result is none) == (@value(b) == 0)
   claim if result is some(quotient) {
     @has(quotient) and is_quotient(@value(quotient), @value(a), @value(b), @prime)
@@ -158,6 +161,7 @@ pub fn Field.div(self, a: Residue, b: Residue) -> Residue? {
 
 // Returns 1 / a, or none if a is zero.
 pub fn Field.inverse(self, a: Residue) -> Residue? {
+  claim @has(a)
   claim (result is none) == (@value(a) == 0)
   claim if result is some(inverse) {
     @has(inverse) and congruent(@value(inverse) * @value(a), 1, @prime)
@@ -183,8 +187,8 @@ pub fn Field.inverse(self, a: Residue) -> Residue? {
 }
 
 pub fn Field.pow(self, base: Residue, exponent: u64) -> Residue {
-  claim if @has(base) { @has(result) }
-  claim @stands_for(result, @value(base).power(exponent))
+  claim @has(base)
+  claim @has(result) and @stands_for(result, @value(base).power(exponent))
 
   var power = @one, square = base
   for bit in 0..exponent.bit_width() {

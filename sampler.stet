@@ -154,6 +154,8 @@ pub fn Sampler.fresh_sample<E>(
 // Every call of the calculation is made here, since a claim can't name a parameter's calls.
 fn ask<E>(field: Field, x: Residue, calculation: fn(Field, Residue) -> Residue? fails E) -> Residue?
     fails E {
+  claim if succeeds and result is some(y) { field.has(y) }
+
   calculation(field, x)
 }
 

@@ -1,26 +1,167 @@
-// A residue that's kept from an earlier prime has to stop the calculation that uses it.
+// A residue belongs to the prime that it was made under. Under any other, its first use panics.
 
 import runtime
 import sim
 import tasks
-import thiele { Residue, recover }
+import thiele { Field, Options, Residue, recover }
 
 const message = "a remainder from another prime was used, but constants have to be made again when the prime changes"
 
-test "x plus a 3 that's kept from the first call panics" {
+// Returns the text that the work ends with, or the message of its panic.
+fn outcome<E: Copy>(work: concurrent fn() -> Text fails E) -> Text {
   sim.allow_panics(1)
-  outcome = tasks.isolated(() => {
-    var kept: Residue? = none
+  tasks.isolated(work) catch _ { runtime.last_stop()?.message else "it failed" }
+}
+
+// The primes of a search's calls. Unlike a variable, this outlives a panic.
+type CallLog { primes: List<u64> = [] }
+
+fn CallLog.note(edit self, prime: u64) { @primes.push(prime) }
+
+fn CallLog.all(self) -> List<u64> { @primes }
+
+shared port Calls = CallLog { note, all }
+
+with Calls = CallLog {}
+
+// Runs a calculation that's also given n, as it was made in the first call.
+fn keeping(
+  n: Int,
+  calculation: concurrent fn(Field, Residue, Residue) -> Residue?,
+  options: Options = Options {},
+) -> Text {
+  outcome(() => {
+    var first: Residue? = none
     found = recover((field, x) => {
-      three = kept else field.from_int(3)
-      kept = three
-      field.add(x, three)
+      Calls.note(field.prime)
+      kept = first else field.from_int(n)
+      first = kept
+      calculation(field, x, kept)
+    }, options)
+
+    "{found.formula}"
+  })
+}
+
+fn calls_after_first_prime() -> Int {
+  calls = Calls.all()
+  calls.count(prime => prime != calls[0])
+}
+
+test "x plus a 3 that's kept from the first call panics" {
+  expect keeping(3, (field, x, three) => field.add(x, three)) == message
+  expect calls_after_first_prime() == 1
+}
+
+// Every way to use a residue, in each position.
+type Use =
+  | add_left
+  | add_right
+  | sub_left
+  | sub_right
+  | mul_left
+  | mul_right
+  | div_left
+  | div_right
+  | neg
+  | inverse
+  | pow
+  | pow_zero
+  | to_u64
+  | equal_left
+  | equal_right
+  | unequal_left
+  | unequal_right
+  | equal_in_optional
+  | equal_in_list
+
+// Uses `given` once. Any other operand is `own`, which is the field's.
+fn Use.apply(self, field: Field, given: Residue, own: Residue) -> Residue? {
+  match self {
+    :add_left => field.add(given, own)
+    :add_right => field.add(own, given)
+    :sub_left => field.sub(given, own)
+    :sub_right => field.sub(own, given)
+    :mul_left => field.mul(given, own)
+    :mul_right => field.mul(own, given)
+    :div_left => field.div(given, own)
+    :div_right => field.div(own, given)
+    :neg => field.neg(given)
+    :inverse => field.inverse(given)
+    :pow => field.pow(given, 2)
+    :pow_zero => field.pow(given, 0)
+    :to_u64 => field.from_u64(field.to_u64(given))
+    :equal_left => field.from_int(Int(given == own))
+    :equal_right => field.from_int(Int(own == given))
+    :unequal_left => field.from_int(Int(given != own))
+    :unequal_right => field.from_int(Int(own != given))
+    :equal_in_optional => field.from_int(Int(some(given) == some(own)))
+    :equal_in_list => field.from_int(Int([given] == [own]))
+  }
+}
+
+fn field_of(prime: u64) -> Field { Field.new(prime) else panic("{prime} is prime") }
+
+// The smallest and the largest, a neighbor of each, and one that has the same low half as 3.
+const primes: [u64; 5] = [3, 5, (5 << 32) + 3, 9223372036854775643, 9223372036854775783]
+
+// The result isn't touched, so only the use itself can panic.
+fn expect_only_own_prime(use: Use, made_under: u64, used_under: u64, a: Int, b: Int) {
+  (given, field) = (field_of(made_under).from_int(a), field_of(used_under))
+  own = field.from_int(b)
+  if made_under == used_under {
+    expect use.apply(field, given, own) == use.apply(field, field.from_int(a), own)
+  } else {
+    expect outcome(() => {
+      _ = use.apply(field, given, own)
+      "{use} returned"
+    }) == message
+  }
+}
+
+test "each use of a residue works in any field of its prime, and panics in any other" (
+  a: Int,
+  b: Int,
+  made_under: u8,
+  used_under: u8,
+) {
+  (from, to) = (primes[made_under % primes.size], primes[used_under % primes.size])
+  for use in Use.all { expect_only_own_prime(use, from, to, a, b) }
+}
+
+test "zero and one are no exceptions, as either operand" {
+  (from, to, a, b) = (each(primes), each(primes), each(0, 1), each(0, 1))
+  for use in Use.all { expect_only_own_prime(use, from, to, a, b) }
+}
+
+test "a search stops in the first call that uses a kept residue under another prime" (
+  n: Int,
+  use: Use,
+  seed: u64,
+) {
+  ending = keeping(
+    n,
+    (field, x, kept) => {
+      _ = use.apply(field, kept, x)
+      x
+    },
+    Options { seed },
+  )
+
+  expect ending == message and calls_after_first_prime() == 1
+}
+
+// The formula x takes four samples to fit and two to check.
+test "a search stops at an answer from another prime, whichever call gives it" (n: Int) {
+  stale_call = each(1..=6)
+  ending = outcome(() => {
+    found = recover((field, x) => {
+      Calls.note(field.prime)
+      if Calls.all().size == stale_call { field_of(7).from_int(n) } else { x }
     })
 
     "{found.formula}"
-  }) catch tasks.StopReport(_) {
-    runtime.last_stop()?.message else "no message"
-  }
+  })
 
-  expect outcome == message
+  expect ending == message and Calls.all().size == stale_call
 }
