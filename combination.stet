@@ -86,7 +86,7 @@ pub fn Combination.add(edit self, image: Image) {
   spec kept_images = if is_higher { [] } else { old @images }
 
   claim @primes == if is_lower { kept } else { kept + [image.field.prime] }
-  claim @images == if is_lower { kept_images } else { kept_images + [image] }
+  claim identical(@images, if is_lower { kept_images } else { kept_images + [image] })
   claim every prime in @primes { prime == image.field.prime or (old @primes).has(prime) }
 
   degrees = image.degrees()
@@ -102,7 +102,7 @@ pub fn Combination.add(edit self, image: Image) {
 fn Combination.merge(edit self, image: Image) {
   proved require image.degrees() == @degrees
   claim @degrees == old @degrees
-  claim @primes == old @primes + [image.field.prime] and @images == old @images + [image]
+  claim @primes == old @primes + [image.field.prime] and identical(@images, old @images + [image])
 
   field = image.field
   inverse = field.inverse(field.from_nat(@modulus)) else panic("no prime is used twice")
@@ -151,7 +151,9 @@ fn extend(edit remainder: Nat, modulus: Nat, field: Field, inverse: Residue, wan
 // reduced, since a common factor would show in each image. It's only a guess until it's checked.
 pub fn Combination.candidate(edit self) -> Formula? {
   claim @primes == old @primes and @degrees == old @degrees
-  claim @images == old @images and @remainders == old @remainders and @modulus == old @modulus
+  claim identical(@images, old @images)
+    and @remainders == old @remainders
+    and @modulus == old @modulus
 
   // Each coefficient is lifted from its own remainder.
   claim if result is some(formula) {

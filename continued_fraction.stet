@@ -65,7 +65,7 @@ pub fn ContinuedFraction.fit(edit self, x: Residue, y: Residue) -> Fit {
 // Multiplies the fraction out, to a ratio in lowest terms.
 pub fn ContinuedFraction.image(self) -> Image {
   require not @is_empty()
-  claim result.field == @field
+  claim identical(result.field, @field)
 
   field = @field
   var numerator: List<Residue> = [field.one], denominator = List<Residue>()

@@ -5,14 +5,30 @@ part proofs/field
 import big
 import ./congruence { congruent, is_quotient }
 
-// A remainder modulo some Field's prime. It only has a meaning in the Field that made it.
+// A remainder modulo a prime. It has no meaning under any other, so using it there panics.
 //
 // It's kept in Montgomery form, multiplied by 2^64, so that a product needs no division.
-pub type Residue { scaled: u64 } where scaled < 1 << 63
+pub type Residue { scaled: u64, prime: u64 }
+  claim @scaled < @prime < 1 << 63
 
-pub Residue is Equal
+// A quiet "unequal" between two primes would send a calculation down the wrong branch. A type with
+// its own `equals` can't be a key, and claims say `identical` since that can't panic.
+pub Residue is Equal {
+  fn equals(self, other: Self) -> Bool {
+    claim @prime == other.prime
+
+    if @prime != other.prime { wrong_prime() }
+    @scaled == other.scaled
+  }
+}
 
 pub fn Residue.is_zero(self) -> Bool { @scaled == 0 }
+
+fn wrong_prime() -> never {
+  panic(
+    "a remainder from another prime was used, but constants have to be made again when the prime changes"
+  )
+}
 
 // The whole numbers modulo an odd prime below 2^63.
 pub type Field {
@@ -32,9 +48,16 @@ pub spec fn Field.value(self, a: Residue) -> Int { unscaled(a.scaled, @prime, @p
 // True if the residue is the remainder of n.
 pub spec fn Field.stands_for(self, a: Residue, n: Int) -> Bool { congruent(@value(a), n, @prime) }
 
-// True if the residue is one of this field's. Each operation claims it of its operands, which means
-// that a call with any other never returns.
-pub spec fn Field.has(self, a: Residue) -> Bool { a.scaled < @prime }
+// True if the residue was made under this field's prime. Each operation claims it of its operands,
+// which means that a call with any other never returns.
+pub spec fn Field.has(self, a: Residue) -> Bool { a.prime == @prime }
+
+// Panics unless the residue was made under this field's prime.
+internal fn Field.check(self, a: Residue) {
+  claim @has(a)
+
+  if a.prime != @prime { wrong_prime() }
+}
 
 // Within a field, `==` and `is_zero` go by the value.
 pub proof fn Field.compares_values(self, a: Residue, b: Residue) {
@@ -69,9 +92,9 @@ pub fn Field.new(prime: u64) -> Field? {
   field = Field {
     prime,
     prime_inverse,
-    scale: Residue { scaled: scale },
-    zero: Residue { scaled: 0 },
-    one: Residue { scaled: one },
+    scale: Residue { scaled: scale, prime },
+    zero: Residue { scaled: 0, prime },
+    one: Residue { scaled: one, prime },
   }
 
   if witnesses.all(witness => field.passes_miller_rabin(witness)) { field } else { none }
@@ -114,6 +137,7 @@ pub fn Field.to_u64(self, a: Residue) -> u64 {
   claim @has(a)
   claim result == @value(a) and result < @prime
 
+  @check(a)
   @scaled_product(1, a).scaled
 }
 
@@ -121,14 +145,18 @@ pub fn Field.add(self, a: Residue, b: Residue) -> Residue {
   claim @has(a) and @has(b)
   claim @has(result) and @stands_for(result, @value(a) + @value(b))
 
+  @check(a)
+  @check(b)
   sum = a.scaled + b.scaled
-  Residue { scaled: if sum >= @prime { sum - @prime } else { sum } }
+  Residue { scaled: if sum >= @prime { sum - @prime } else { sum }, prime: @prime }
 }
 
 pub fn Field.sub(self, a: Residue, b: Residue) -> Residue {
   claim @has(a) and @has(b)
   claim @has(result) and @stands_for(result, @value(a) - @value(b))
 
+  @check(a)
+  @check(b)
   @difference(a.scaled, b.scaled)
 }
 
@@ -143,6 +171,8 @@ pub fn Field.mul(self, a: Residue, b: Residue) -> Residue {
   claim @has(a) and @has(b)
   claim @has(result) and @stands_for(result, @value(a) * @value(b))
 
+  @check(a)
+  @check(b)
   @scaled_product(a.scaled, b)
 }
 
@@ -154,6 +184,7 @@ pub fn Field.div(self, a: Residue, b: Residue) -> Residue? {
     @has(quotient) and is_quotient(@value(quotient), @value(a), @value(b), @prime)
   }
 
+  @check(a)  // A division by zero wouldn't reach `mul`.
   inverse = try @inverse(b)
   proof scaled_value(self, inverse)
   @mul(a, inverse)
@@ -190,9 +221,10 @@ pub fn Field.pow(self, base: Residue, exponent: u64) -> Residue {
   claim @has(base)
   claim @has(result) and @stands_for(result, @value(base).power(exponent))
 
+  @check(base)  // A power of 0 wouldn't reach `mul`.
   var power = @one, square = base
   for bit in 0..exponent.bit_width() {
-    invariant if @has(base) { @has(power) and @has(square) }
+    invariant @has(power) and @has(square)
 
     // The square is the power that the next bit stands for.
     invariant @stands_for(square, @value(base).power(1 << bit))
@@ -213,8 +245,8 @@ pub fn Field.pow(self, base: Residue, exponent: u64) -> Residue {
 // Montgomery's reduction of a * b. It subtracts the multiple of the prime that has the same low
 // word, which leaves just the difference of the high words.
 fn Field.scaled_product(self, a: u64, b: Residue) -> Residue {
-  claim congruent(result.scaled, a * @value(b), @prime)
-  claim if @has(b) or a == 1 { @has(result) }
+  proved require @has(b)
+  claim @has(result) and congruent(result.scaled, a * @value(b), @prime)
 
   multiple = a *% b.scaled *% @prime_inverse
   product = @difference(a.mul_high(b.scaled), multiple.mul_high(@prime))
@@ -224,10 +256,10 @@ fn Field.scaled_product(self, a: u64, b: Residue) -> Residue {
 
 // If a is less than b then a - b wraps around, and adding the prime wraps it back.
 fn Field.difference(self, a: u64, b: u64) -> Residue {
-  proved require b < 1 << 63
-  claim result.scaled == if a < b { a - b + @prime } else { a - b }
+  proved require a < @prime and b < @prime
+  claim @has(result) and result.scaled == if a < b { a - b + @prime } else { a - b }
 
-  Residue { scaled: a -% b +% (if a < b { @prime } else { 0 }) }
+  Residue { scaled: a -% b +% (if a < b { @prime } else { 0 }), prime: @prime }
 }
 
 const small_primes: [u64; 12] = [2, 3, 5, 7, 11, 13, 17, 19, 23, 29, 31, 37]

@@ -117,7 +117,7 @@ internal fn Formula.modulo(self, field: Field) -> Image? {
   claim (result is none)
     == (divides_a_denominator(field.prime, @numerator)
       or divides_a_denominator(field.prime, @denominator))
-  claim if result is some(image) { image.field == field and @has_image(image) }
+  claim if result is some(image) { identical(image.field, field) and @has_image(image) }
 
   numerator = try polynomial_modulo(@numerator, field)
   denominator = try polynomial_modulo(@denominator, field)

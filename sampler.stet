@@ -26,14 +26,17 @@ pub type Sampler {
 // In a function's claims, these count the calls of the calculation that it has made.
 pub spec fn calls_made() -> Int { ask.calls.size }
 
-pub spec fn calls_skipped() -> Int { ask.calls.count(call => call.result == some(none)) }
+pub spec fn calls_skipped() -> Int { ask.calls.count(call => call.result is some(none)) }
 
 // And this counts the primes that it has drawn.
 pub spec fn primes_drawn() -> Int { Sampler.fresh_field.calls.size }
 
 // True if the latest call of the calculation was at x in this field, and had the value y.
 pub spec fn was_just_given(field: Field, x: Residue, y: Residue) -> Bool {
-  last ask(asked, at) returned some(answer) and asked == field and at == x and answer == y
+  last ask(asked, at) returned some(answer)
+    and identical(asked, field)
+    and identical(at, x)
+    and identical(answer, y)
 }
 
 // True if the counts have gone up by just those calls.
@@ -49,8 +52,9 @@ pub spec fn Sampler.is_fresh(self, field: Field, x: Residue) -> Bool {
 
 // True if each call was in this field and has its point noted, and no earlier point is forgotten.
 pub spec fn Sampler.has_noted_since(self, start: Sampler, field: Field) -> Bool {
-  @points.has_all(start.points)
-    and every ask(asked, x) returned _ { asked == field and @points.has(u64(field.value(x))) }
+  @points.has_all(start.points) and every ask(asked, x) returned _ {
+    identical(asked, field) and @points.has(u64(field.value(x)))
+  }
 }
 
 pub fn Sampler.new(options: Options) -> Sampler {
@@ -110,15 +114,16 @@ pub fn Sampler.fresh_sample<E>(
   } except [calculation]
 
   // A sample is what the calculation has just answered. No answer with a value is passed over.
-  claim before ask(asked, _) { asked == field and calls_made() == calls_skipped() } except [
-    calculation,
-  ]
+  claim before ask(asked, _) {
+    identical(asked, field) and calls_made() == calls_skipped()
+  } except [calculation]
+
   claim if succeeds and result is some(sample) {
     was_just_given(field, sample.x, sample.y)
   } except [calculation]
 
   // No point is tried twice.
-  claim before ask(asked, x) { asked == field and (old self).is_fresh(field, x) } except [
+  claim before ask(asked, x) { identical(asked, field) and (old self).is_fresh(field, x) } except [
     calculation,
   ]
   claim if succeeds { @has_noted_since(old self, field) } except [calculation]
@@ -156,7 +161,9 @@ fn ask<E>(field: Field, x: Residue, calculation: fn(Field, Residue) -> Residue? 
     fails E {
   claim if succeeds and result is some(y) { field.has(y) }
 
-  calculation(field, x)
+  y = try calculation(field, x)
+  field.check(y)
+  y
 }
 
 fn Sampler.fresh_point(edit self, field: Field) -> Residue {

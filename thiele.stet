@@ -34,8 +34,8 @@ pub data Recovery {
 
 // Returns the formula that the calculation works out. The calculation is given a field and a value
 // of the parameter, and returns its answer in that field, or none if it has to divide by zero. It
-// has to be the same ratio of polynomials in every field, and so can't keep a Residue from one for
-// use in another. If it fails, that failure is passed on at once.
+// has to be the same ratio of polynomials in every field. If it uses or returns a Residue from
+// another prime, that's a panic. If it fails, that failure is passed on at once.
 pub fn recover<E>(
   calculation: fn(Field, Residue) -> Residue? fails E,
   options: Options = Options {},
@@ -60,7 +60,7 @@ pub fn recover<E>(
   // Each call is under the latest prime, which is within the budget, and every prime is reported.
   claim before sampling.ask(asked, _) {
     last Sampler.fresh_field(_) returned field
-      and field == asked
+      and identical(field, asked)
       and primes_drawn() <= options.max_primes
   } except [calculation]
 
@@ -80,7 +80,7 @@ pub fn recover<E>(
 
   // Only fits are combined, and the formula is lifted under the primes that are reported.
   claim before Combination.add(_, added) {
-    last fit_image(_, _, _, _) returned some(image) and image == added
+    last fit_image(_, _, _, _) returned some(image) and identical(image, added)
   } except [calculation]
 
   claim if succeeds {
@@ -167,7 +167,9 @@ fn passes_checks<E>(
   claim if succeeds and result {
     Sampler.fresh_sample.calls.size == old sampler.options.checks
       and every Sampler.fresh_sample(_, sampled, _) returned answer {
-        sampled == field and answer is some(sample) and formula.matches(field, sample.x, sample.y)
+        identical(sampled, field)
+          and answer is some(sample)
+          and formula.matches(field, sample.x, sample.y)
       }
   } except [calculation]
 
@@ -176,7 +178,7 @@ fn passes_checks<E>(
   } except [calculation]
 
   claim before sampling.ask(asked, x) {
-    asked == field and (old sampler).is_fresh(field, x)
+    identical(asked, field) and (old sampler).is_fresh(field, x)
   } except [calculation]
 
   claim if succeeds { sampler.has_noted_since(old sampler, field) } except [calculation]
@@ -214,7 +216,7 @@ fn fit_image<E>(
   } except [calculation]
 
   claim before sampling.ask(asked, x) {
-    asked == field and (old sampler).is_fresh(field, x)
+    identical(asked, field) and (old sampler).is_fresh(field, x)
   } except [calculation]
 
   claim if succeeds { sampler.has_noted_since(old sampler, field) } except [calculation]
@@ -226,7 +228,7 @@ fn fit_image<E>(
   } except [calculation]
 
   claim if succeeds and result is some(image) {
-    image.field == field
+    identical(image.field, field)
       and max(image.numerator.size, image.denominator.size) - 1 <= sampler.options.max_degree
   }
 

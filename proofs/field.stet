@@ -20,7 +20,7 @@ proof fn scaled_value(field: Field, a: Residue) {
 
 proof fn equal_if_same_value(field: Field, a: Residue, b: Residue) {
   require field.has(a), field.has(b)
-  claim if field.value(a) == field.value(b) { a == b }
+  claim if field.value(a) == field.value(b) { identical(a, b) }
 
   if field.value(a) == field.value(b) {
     scaled_value(field, a)
@@ -91,6 +91,7 @@ proof fn reduction(field: Field, a: u64, b: Residue, multiple: u64, reduced: Int
 }
 
 proof fn product_of_powers(field: Field, a: Residue, b: Residue, base: Int, m: Int, n: Int) {
+  require field.has(a), field.has(b)
   require m >= 0, n >= 0, field.stands_for(a, base.power(m)), field.stands_for(b, base.power(n))
   claim field.stands_for(field.mul(a, b), base.power(m + n))
 

@@ -3,7 +3,7 @@
 part of formula
 
 internal proof fn Formula.matches_as_its_image(self, image: Image, x: Residue, y: Residue) {
-  require @has_image(image), image.at(x) returns _, image.at(x) == y
+  require @has_image(image), image.at(x) returns _, identical(image.at(x), some(y))
   claim @matches(image.field, x, y)
 
   field = image.field
