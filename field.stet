@@ -16,6 +16,7 @@ pub type Residue { scaled: u64, prime: u64 }
 pub Residue is Equal {
   fn equals(self, other: Self) -> Bool {
     claim @prime == other.prime
+    claim if @prime == other.prime { wrong_prime never called }
 
     if @prime != other.prime { wrong_prime() }
     @scaled == other.scaled
@@ -49,12 +50,14 @@ pub spec fn Field.value(self, a: Residue) -> Int { unscaled(a.scaled, @prime, @p
 pub spec fn Field.stands_for(self, a: Residue, n: Int) -> Bool { congruent(@value(a), n, @prime) }
 
 // True if the residue was made under this field's prime. Each operation claims it of its operands,
-// which means that a call with any other never returns.
+// which means that a call with any other never returns. A claim that `wrong_prime` is never called
+// covers the calls that panic too, so it says that the field's own are never refused.
 pub spec fn Field.has(self, a: Residue) -> Bool { a.prime == @prime }
 
 // Panics unless the residue was made under this field's prime.
 internal fn Field.check(self, a: Residue) {
   claim @has(a)
+  claim if @has(a) { wrong_prime never called }
 
   if a.prime != @prime { wrong_prime() }
 }
@@ -67,6 +70,20 @@ pub proof fn Field.compares_values(self, a: Residue, b: Residue) {
 
   equal_if_same_value(self, a, b)
   zero_is_zero(self)
+}
+
+// Fields with the same prime are the same field, however they were made.
+pub proof fn Field.goes_by_prime(self, other: Field) {
+  require @prime == other.prime
+  claim identical(self, other)
+
+  one_inverse(@prime, @prime_inverse, other.prime_inverse)
+  equal_if_same_value(self, @zero, other.zero)
+  equal_if_same_value(self, @one, other.one)
+  scaled_value(self, @scale)
+  scaled_value(self, other.scale)
+  one_remainder(@value(@scale), other.value(other.scale), 1 << 64, @prime)
+  equal_if_same_value(self, @scale, other.scale)
 }
 
 // Returns none unless the number is an odd prime below 2^63.
@@ -101,18 +118,21 @@ pub fn Field.new(prime: u64) -> Field? {
 }
 
 pub fn Field.from_u64(self, n: u64) -> Residue {
+  claim wrong_prime never called
   claim @has(result) and @stands_for(result, n)
 
   @scaled_product(n, @scale)
 }
 
 pub fn Field.from_int(self, n: Int) -> Residue {
+  claim wrong_prime never called
   claim @has(result) and @stands_for(result, n)
 
   if n >= 0 { @from_u64(u64(n)) } else { @neg(@from_u64(u64(-i128(n)))) }
 }
 
 pub fn Field.from_nat(self, n: big.Nat) -> Residue {
+  claim wrong_prime never called
   claim @has(result) and @stands_for(result, n.value())
 
   var total = @zero
@@ -126,6 +146,7 @@ pub fn Field.from_nat(self, n: big.Nat) -> Residue {
 }
 
 pub fn Field.from_integer(self, n: big.Integer) -> Residue {
+  claim wrong_prime never called
   claim @has(result) and @stands_for(result, n.value())
 
   magnitude = @from_nat(n.magnitude)
@@ -135,6 +156,7 @@ pub fn Field.from_integer(self, n: big.Integer) -> Residue {
 // Returns the remainder as a plain number, from 0 to prime - 1.
 pub fn Field.to_u64(self, a: Residue) -> u64 {
   claim @has(a)
+  claim if @has(a) { wrong_prime never called }
   claim result == @value(a) and result < @prime
 
   @check(a)
@@ -143,6 +165,7 @@ pub fn Field.to_u64(self, a: Residue) -> u64 {
 
 pub fn Field.add(self, a: Residue, b: Residue) -> Residue {
   claim @has(a) and @has(b)
+  claim if @has(a) and @has(b) { wrong_prime never called }
   claim @has(result) and @stands_for(result, @value(a) + @value(b))
 
   @check(a)
@@ -153,6 +176,7 @@ pub fn Field.add(self, a: Residue, b: Residue) -> Residue {
 
 pub fn Field.sub(self, a: Residue, b: Residue) -> Residue {
   claim @has(a) and @has(b)
+  claim if @has(a) and @has(b) { wrong_prime never called }
   claim @has(result) and @stands_for(result, @value(a) - @value(b))
 
   @check(a)
@@ -162,6 +186,7 @@ pub fn Field.sub(self, a: Residue, b: Residue) -> Residue {
 
 pub fn Field.neg(self, a: Residue) -> Residue {
   claim @has(a)
+  claim if @has(a) { wrong_prime never called }
   claim @has(result) and @stands_for(result, -@value(a))
 
   @sub(@zero, a)
@@ -169,6 +194,7 @@ pub fn Field.neg(self, a: Residue) -> Residue {
 
 pub fn Field.mul(self, a: Residue, b: Residue) -> Residue {
   claim @has(a) and @has(b)
+  claim if @has(a) and @has(b) { wrong_prime never called }
   claim @has(result) and @stands_for(result, @value(a) * @value(b))
 
   @check(a)
@@ -179,6 +205,7 @@ pub fn Field.mul(self, a: Residue, b: Residue) -> Residue {
 // Returns none if b is zero.
 pub fn Field.div(self, a: Residue, b: Residue) -> Residue? {
   claim @has(a) and @has(b)
+  claim if @has(a) and @has(b) { wrong_prime never called }
   claim (result is none) == (@value(b) == 0)
   claim if result is some(quotient) {
     @has(quotient) and is_quotient(@value(quotient), @value(a), @value(b), @prime)
@@ -193,6 +220,7 @@ pub fn Field.div(self, a: Residue, b: Residue) -> Residue? {
 // Returns 1 / a, or none if a is zero.
 pub fn Field.inverse(self, a: Residue) -> Residue? {
   claim @has(a)
+  claim if @has(a) { wrong_prime never called }
   claim (result is none) == (@value(a) == 0)
   claim if result is some(inverse) {
     @has(inverse) and congruent(@value(inverse) * @value(a), 1, @prime)
@@ -219,6 +247,7 @@ pub fn Field.inverse(self, a: Residue) -> Residue? {
 
 pub fn Field.pow(self, base: Residue, exponent: u64) -> Residue {
   claim @has(base)
+  claim if @has(base) { wrong_prime never called }
   claim @has(result) and @stands_for(result, @value(base).power(exponent))
 
   @check(base)  // A power of 0 wouldn't reach `mul`.

@@ -75,7 +75,7 @@ pub spec fn Fraction.has_remainder(self, field: Field, residue: Residue) -> Bool
 // Returns none if the field's prime divides the denominator.
 pub fn Fraction.modulo(self, field: Field) -> Residue? {
   claim (result is none) == congruent(@denominator.value(), 0, field.prime)
-  claim if result is some(residue) { @has_remainder(field, residue) }
+  claim if result is some(residue) { field.has(residue) and @has_remainder(field, residue) }
 
   below = field.from_nat(@denominator)
   prove (field.value(below) == 0) == congruent(@denominator.value(), 0, field.prime)

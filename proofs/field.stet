@@ -34,6 +34,22 @@ proof fn zero_is_zero(field: Field) {
   scaled_value(field, field.zero)
 }
 
+proof fn one_inverse(n: u64, a: u64, b: u64) {
+  require n * a % (1 << 64) == 1, n * b % (1 << 64) == 1
+  claim a == b
+
+  // Modulo 2^64, n * a * b is both a and b.
+  (j, k) = (n * a / (1 << 64), n * b / (1 << 64))
+  big.multiply_both_sides(b, n * a, j * (1 << 64) + 1)
+  big.multiply_both_sides(a, n * b, k * (1 << 64) + 1)
+  prove a - b == (b * j - a * k) * (1 << 64)
+}
+
+proof fn one_remainder(a: Int, b: Int, n: Int, prime: Int) {
+  require 0 <= a < prime, 0 <= b < prime, congruent(a, n, prime), congruent(b, n, prime)
+  claim a == b
+}
+
 spec fn good_bits_modulus(step: Int) -> Int {
   match step {
     0 => 1 << 3
