@@ -3,7 +3,7 @@
 import runtime
 import sim
 import tasks
-import thiele { Field, Options, Residue, recover }
+import thiele { Field, Options, Recovery, Residue, recover }
 
 const message = "a remainder from another prime was used, but constants have to be made again when the prime changes"
 
@@ -43,14 +43,19 @@ fn keeping(
   })
 }
 
-fn calls_after_first_prime() -> Int {
+// The search has to panic in its first call under the second prime.
+fn expect_stopped(
+  n: Int,
+  calculation: concurrent fn(Field, Residue, Residue) -> Residue?,
+  options: Options = Options {},
+) {
+  expect keeping(n, calculation, options) == message
   calls = Calls.all()
-  calls.count(prime => prime != calls[0])
+  expect calls.count(prime => prime != calls[0]) == 1
 }
 
 test "x plus a 3 that's kept from the first call panics" {
-  expect keeping(3, (field, x, three) => field.add(x, three)) == message
-  expect calls_after_first_prime() == 1
+  expect_stopped(3, (field, x, three) => field.add(x, three))
 }
 
 // Every way to use a residue, in each position.
@@ -139,7 +144,7 @@ test "a search stops in the first call that uses a kept residue under another pr
   use: Use,
   seed: u64,
 ) {
-  ending = keeping(
+  expect_stopped(
     n,
     (field, x, kept) => {
       _ = use.apply(field, kept, x)
@@ -147,8 +152,6 @@ test "a search stops in the first call that uses a kept residue under another pr
     },
     Options { seed },
   )
-
-  expect ending == message and calls_after_first_prime() == 1
 }
 
 // The formula x takes four samples to fit and two to check.
@@ -164,4 +167,80 @@ test "a search stops at an answer from another prime, whichever call gives it" (
   })
 
   expect ending == message and Calls.all().size == stale_call
+}
+
+test "a kept 3 panics in a difference, a product or a quotient with x" {
+  use: Use = each(:sub_left, :mul_left, :div_right, :div_left)
+  expect_stopped(3, (field, x, three) => use.apply(field, three, x))
+}
+
+test "returning a kept 3 or a kept 0 panics, with no arithmetic" {
+  expect_stopped(each(3, 0), (_, _, kept) => kept)
+}
+
+test "x plus a kept 0, x times a kept 1 and a kept 3 to the power 0 panic" {
+  (n, use): (Int, Use) = each((0, :add_right), (1, :mul_right), (3, :pow_zero))
+  expect_stopped(n, (field, x, kept) => use.apply(field, kept, x))
+}
+
+test "x over a kept 0 is skipped 33 times, and panics in the 34th call" {
+  expect_stopped(0, (field, x, zero) => field.div(x, zero))
+  expect Calls.all().size == 34
+}
+
+test "comparing a new 3 with a kept 3 panics" {
+  expect_stopped(3, (field, x, three) => if field.from_int(3) == three { x } else { field.one })
+}
+
+test "the second of two fields of 7 takes the first one's 5, and a field of 11 doesn't" {
+  (first, second, eleven) = (field_of(7), field_of(7), field_of(11))
+  five = first.from_int(5)
+  expect second.to_u64(second.mul(five, second.from_int(2))) == 3
+
+  expect outcome(() => "{eleven.mul(five, eleven.from_int(2)).is_zero()}") == message
+  expect outcome(() => "{eleven.neg(five).is_zero()}") == message
+  expect outcome(() => "{eleven.inverse(five) is none}") == message
+  expect outcome(() => "{eleven.to_u64(five)}") == message
+}
+
+fn expect_x_plus_3(found: Recovery) { expect "{found.formula}" == "x + 3" and found.samples == 6 }
+
+test "a constant may be kept, if it's made again when the prime changes" {
+  var prime: u64 = 0, three: Residue? = none
+  expect_x_plus_3(recover((field, x) => {
+    if field.prime != prime { (prime, three) = (field.prime, field.from_int(3)) }
+    field.add(x, try three)
+  }))
+}
+
+test "a constant may come from the calculation's own field of the same prime" {
+  expect_x_plus_3(recover((field, x) => field.add(x, field_of(field.prime).from_int(3))))
+}
+
+test "a list of old residues may be held and overwritten" {
+  var scratch = List<Residue>()
+  expect_x_plus_3(recover((field, x) => {
+    scratch.grow_to(3, field.zero)
+    scratch[0] = x
+    scratch[1] = field.from_int(3)
+    scratch[2] = field.add(scratch[0], scratch[1])
+    scratch[2]
+  }))
+}
+
+test "an old residue may be asked whether it's zero" {
+  (n, formula) = each((0, "x"), (3, "1"))
+  expect keeping(n, (field, x, kept) => if kept.is_zero() { x } else { field.one }) == formula
+}
+
+// This is the limit that README.md gives.
+test "a plain number that's read out under one prime is just a whole number under the next" {
+  var minus_one: u64? = none
+  found = recover((field, x) => {
+    plain = minus_one else field.to_u64(field.from_int(-1))
+    minus_one = plain
+    field.add(x, field.from_u64(plain))
+  })
+
+  expect "{found.formula}" == "x + {found.primes[0] - 1}"
 }
