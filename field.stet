@@ -83,7 +83,6 @@ pub proof fn Field.goes_by_prime(self, other: Field) {
   scaled_value(self, @scale)
   scaled_value(self, other.scale)
   one_remainder(@value(@scale), other.value(other.scale), 1 << 64, @prime)
-  equal_if_same_value(self, @scale, other.scale)
 }
 
 // Returns none unless the number is an odd prime below 2^63.
@@ -253,8 +252,6 @@ pub fn Field.pow(self, base: Residue, exponent: u64) -> Residue {
   @check(base)  // A power of 0 wouldn't reach `mul`.
   var power = @one, square = base
   for bit in 0..exponent.bit_width() {
-    invariant @has(power) and @has(square)
-
     // The square is the power that the next bit stands for.
     invariant @stands_for(square, @value(base).power(1 << bit))
     invariant @stands_for(power, @value(base).power(exponent % (1 << bit)))

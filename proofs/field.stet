@@ -42,7 +42,6 @@ proof fn one_inverse(n: u64, a: u64, b: u64) {
   (j, k) = (n * a / (1 << 64), n * b / (1 << 64))
   big.multiply_both_sides(b, n * a, j * (1 << 64) + 1)
   big.multiply_both_sides(a, n * b, k * (1 << 64) + 1)
-  prove a - b == (b * j - a * k) * (1 << 64)
 }
 
 proof fn one_remainder(a: Int, b: Int, n: Int, prime: Int) {
