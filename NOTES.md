@@ -1,21 +1,11 @@
 # Notes
 
 ## Open questions about the spec
-- May a remainder take two words? The spec says "word-sized", so a `Residue` doesn't know its field.
-  A calculation that keeps the constant 3 from its first call then gets a wrong formula, such as
-  x + 1611814455506123639/2^63 for x + 3, and it passes the check. Storing the prime in each
-  `Residue` would make that a panic every time. It would double a caller's matrices, and add about
-  3% to the benchmark's longest time.
-- Should the default seed be random? It's 0, so that runs repeat and the package needs no
-  permission. But then a calculation that's built on the first two primes, such as x + p*q, comes
-  back as "x", against rules 2 and 4, and running it again confirms nothing.
-- With thousands of primes, which matters more, samples or time? Fractions are sought after every
-  prime, so that no sample is wasted, and the time grows with the cube of their number. Seeking them
-  only when the primes have grown by 1% would make that the square, for up to 1% more samples.
-- The spec names no budgets. There are three, for samples, primes and degree, and the caller can
-  change each.
-- It doesn't say how a formula is scaled. The denominator's leading coefficient is 1.
-- It doesn't say whether a skipped point is a sample. It is, since it cost a call.
+- Is it all right that a remainder can't be the key of a Map or a Set? A calculation that keeps to
+  the rules is meant to compile as it did when a remainder took one word, and one with such a key
+  doesn't. But `==` has to panic between primes, which takes a type's own `equals`, and Stet doesn't
+  allow such a type as a key. I chose the panic, since the loss is a compile error with a short cure
+  (key on `field.to_u64(a)`), and a quiet "unequal" can give a wrong formula.
 
 ## Rules that must always hold
 1. I never get a formula unless it has matched fresh samples of my calculation, under a prime that
@@ -27,8 +17,19 @@
 5. My budgets are never overspent, and when one runs out I get a failure and not a guess.
 6. The number of samples that I'm told is the number of times that my calculation was called, and
    the calls stop once the fresh checks agree.
+7. A remainder is never taken for a value under any prime but its own: I get a panic, and never a
+   formula or a number made from it.
+8. A calculation that uses only the current prime's remainders never gets that panic, and the test
+   for it makes no difference to its results or counts.
+
+Rules 2 and 4 have one limit. A calculation that's built on the seed's own primes can get a wrong
+formula, as x + p*q does for the first two, which comes back as "x".
 
 ## Other rules
+- "Word-sized" means the size of the number. A remainder takes two words, since it holds its prime,
+  and adding and multiplying have to stay cheap.
+- The default seed is fixed, so that runs repeat.
+- Samples matter more than time, so fractions are sought after every prime.
 - A prime that fails to confirm a formula goes on to help build the next one, unless it has
   divided by zero more than `max_skips` times in a row.
 - A prime counts as set aside if it neither built the formula nor confirmed it.

@@ -35,10 +35,17 @@ two return none for a division by zero. Bring constants in with `from_int`, `fro
 `from_integer` or `Fraction.modulo`. For arithmetic of your own there are `prime` and `to_u64`.
 
 - The calculation has to be the same ratio of polynomials under every prime.
-- A `Residue` only has a meaning in the field that made it. If you keep constants between calls,
-  make them again when `field.prime` changes. **The check can't catch this mistake.** In any other
-  field the residue stands for some fraction over 2^64, so you get a wrong formula with that
-  constant in it, or sometimes a panic.
+- A `Residue` belongs to the prime that it was made under, and all fields with that prime are the
+  same field. If you keep constants between calls, make them again when `field.prime` changes.
+- Under another prime, a residue's first use panics, whatever its value, and even outside a search.
+  That's giving it to any of the field's operations, including `to_u64`, returning it as your answer,
+  or comparing it with one of that prime's by `==` or `!=`. You may still hold it, overwrite it, or
+  ask whether it `is_zero`.
+- **A plain number can't be caught.** If you read one out with `to_u64` under one prime and bring it
+  in under another, it's just a whole number. So -1 comes back as the first prime minus 1, and you
+  get a formula with that in it.
+- A `Residue` can't be the key of a Map or a Set. Use `field.to_u64(a)`, and empty the Map when the
+  prime changes.
 - It may be a closure, and it may fail. Its failure ends the search and is passed on to you.
 
 ## What you get
@@ -51,7 +58,8 @@ and `formula.text_in("p")` writes it with another name for the parameter.
 
 The check is by sampling. A wrong formula can pass it, if the random 63-bit prime divides the error
 or every point is one of the error's roots. That's vanishingly unlikely unless the calculation was
-built around the seed's primes, so if you don't trust its author, pass a random seed.
+built around the seed's primes, so if you don't trust its author, pass a random seed. The same seed
+gives the same calls, so a second run is only a second opinion if it has another seed.
 
 ## Budgets
 Pass options as in `thiele.recover(calculation, thiele.Options { max_degree: 50 })`. If one of the
@@ -99,11 +107,15 @@ These hold for any options and any calculation. None of them says that a formula
   `check_prime` add up to the number of primes that were drawn.
 - **The field.** `add`, `sub`, `neg`, `mul`, `pow`, `div`, `inverse`, the conversions and
   `Fraction.modulo` give the right remainder. The three that divide return none exactly if the
-  divisor's remainder is zero. `==` and `is_zero` go by the value, for residues of one field.
+  divisor's remainder is zero. `==` and `is_zero` go by the value, for residues of one prime.
+- **Residues of another prime.** This rule is checked on every call, and it's proved that the check
+  isn't missed: no operation of a field returns if it's given one, nor does `==` between two primes,
+  and no such answer is taken as a sample. It's also proved that the operations and `==` never give
+  that panic for residues of the right prime, and that two fields with one prime are identical.
 - **A formula's ends.** Neither list ends with a zero, and the denominator ends with 1.
 
 The proofs are about calls that return or fail, so they don't rule out a panic or an endless loop.
-They rely on the claims of Stet's `big` and `random`. They see the calculation through the one-line
+They rely on the claims of Stet's `big` and `random`. They see the calculation through the short
 function `ask` in sampler.stet. It's only tested that `ask` calls it once and passes its answer on,
 and that nothing else calls it.
 
@@ -122,6 +134,8 @@ If one of these fails, which would be a bug in the package, it panics and return
   that no more primes are used than its coefficients call for, and that a budget only runs out when
   it has to.
 - That a prime is set aside after more than `max_skips` skips in a row, and then never used.
+- That the search itself never mixes primes, so a calculation that keeps to the rules never gets
+  that panic. Also the panic's message, and that it comes in the first call that breaks them.
 - The fit and the search for fractions, against small cases and plain versions.
 - That `Field.new` accepts exactly the odd primes, with a composite for each of its seven witnesses.
 - That the seed chooses the primes and the points, that they're spread over their whole ranges, and
