@@ -38,9 +38,9 @@ two return none for a division by zero. Bring constants in with `from_int`, `fro
 - A `Residue` belongs to the prime that it was made under, and all fields with that prime are the
   same field. If you keep constants between calls, make them again when `field.prime` changes.
 - Under another prime, a residue's first use panics, whatever its value, and even outside a search.
-  That's giving it to any of the field's operations, including `to_u64`, returning it as your answer,
-  or comparing it with one of that prime's by `==` or `!=`. You may still hold it, overwrite it, or
-  ask whether it `is_zero`.
+  That's giving it to any of the field's operations, including `to_u64`, returning it as your
+  answer, or comparing it with one of that prime's by `==` or `!=`. You may still hold it, overwrite
+  it, or ask whether it `is_zero`.
 - **A plain number can't be caught.** If you read one out with `to_u64` under one prime and bring it
   in under another, it's just a whole number. So -1 comes back as the first prime minus 1, and you
   get a formula with that in it.
@@ -114,10 +114,10 @@ These hold for any options and any calculation. None of them says that a formula
   that panic for residues of the right prime, and that two fields with one prime are identical.
 - **A formula's ends.** Neither list ends with a zero, and the denominator ends with 1.
 
-The proofs are about calls that return or fail, so they don't rule out a panic or an endless loop.
-They rely on the claims of Stet's `big` and `random`. They see the calculation through the short
-function `ask` in sampler.stet. It's only tested that `ask` calls it once and passes its answer on,
-and that nothing else calls it.
+Otherwise the proofs are about calls that return or fail, so they don't rule out a panic or an
+endless loop. They rely on the claims of Stet's `big` and `random`. They see the calculation through
+the short function `ask` in sampler.stet. It's only tested that `ask` calls it once and passes its
+answer on, and that nothing else calls it.
 
 ## What's checked at run time
 If one of these fails, which would be a bug in the package, it panics and returns nothing.
