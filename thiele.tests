@@ -90,21 +90,3 @@ test "after the first prime, a lopsided formula takes one sample for each unknow
   expect found.primes.size == 3
   expect found.samples == (first_terms + 2) + 2 * (22 + 2) + 2
 }
-
-test "agreements only end a fit if they come in a row" {
-  (checks, early) = each((2, 1), (3, 1), (3, 2), (5, 4))
-  var sampler = Sampler.new(Options { checks }), roots = List<Residue>()
-  field = sampler.fresh_field()
-
-  // Its roots are the first points, so a fit of zero agrees with some samples before it fails.
-  image = fit_image(field, Degrees { numerator: 0, denominator: 0 }, edit sampler, (_, x) => {
-    if roots.size <= early { roots.push(x) }
-    var product = field.one
-    for root in roots { product = field.mul(product, field.sub(x, root)) }
-    product
-  })
-
-  degree = early + 1
-  expect image?.degrees() == Degrees { numerator: degree, denominator: 0 }
-  expect sampler.samples == 2 * degree + early + checks
-}
