@@ -4,18 +4,20 @@
 // a coefficient near a power of two, makes an unlucky choice any likelier.
 
 import random
-import ./budget { Budget, Exhausted, Options }
+import ./budget { Options }
 import ./field { Field, Residue }
 
-pub data Sample { x: Residue, y: Residue }
+// The value of each of the calculation's answers at x.
+pub data Sample { x: Residue, ys: List<Residue> }
+
+pub type Draw = sampled(Sample) | too_many_skips | out_of_samples
 
 pub type Sampler {
   pub readonly options: Options,
   pub readonly samples: Size = 0,
   pub readonly skipped: Size = 0,
   pub readonly primes: Set<u64> = Set(),
-  points: Set<u64> = Set(),    // The points that have been tried under the latest prime.
-  is_set_aside: Bool = false,  // True once that prime has had too many skips in a row.
+  points: Set<u64> = Set(),  // The points that have been tried under the latest prime.
   // With a stream each, a seed's primes don't depend on how many points a calculation takes.
   prime_rng: random.Rng,
   point_rng: random.Rng,
@@ -29,14 +31,16 @@ pub spec fn calls_made() -> Int { ask.calls.size }
 pub spec fn calls_skipped() -> Int { ask.calls.count(call => call.result is some(none)) }
 
 // And this counts the primes that it has drawn.
-pub spec fn primes_drawn() -> Int { Sampler.fresh_field.calls.size }
+pub spec fn primes_drawn() -> Int {
+  Sampler.fresh_field.calls.count(call => call.result is some(some(_)))
+}
 
-// True if the latest call of the calculation was at x in this field, and had the value y.
-pub spec fn was_just_given(field: Field, x: Residue, y: Residue) -> Bool {
-  last ask(asked, at) returned some(answer)
+// True if the latest call of the calculation was in this field, and gave this sample.
+pub spec fn was_just_given(field: Field, sample: Sample) -> Bool {
+  last ask(asked, at) returned some(ys)
     and identical(asked, field)
-    and identical(at, x)
-    and identical(answer, y)
+    and identical(at, sample.x)
+    and identical(ys, sample.ys)
 }
 
 // True if the counts have gone up by just those calls.
@@ -68,59 +72,51 @@ pub fn Sampler.new(options: Options) -> Sampler {
   }
 }
 
-pub fn Sampler.exhausted(self, budget: Budget) -> Exhausted {
-  Exhausted { budget, samples: @samples, skipped: @skipped }
-}
-
-// Moves on to a prime of 63 bits that hasn't been used.
-pub fn Sampler.fresh_field(edit self) -> Field {
-  claim fails == (old @primes.size == old @options.max_primes)
-  claim if fails Exhausted(e) { e == @exhausted(:primes) }
+// Moves on to a prime of 63 bits that hasn't been used. Returns none if the budget has no more.
+pub fn Sampler.fresh_field(edit self) -> Field? {
+  claim (result is none) == (old @primes.size == old @options.max_primes)
   claim @samples == old @samples and @skipped == old @skipped
-  claim if succeeds {
-    not (old @primes).has(result.prime) and @primes.has(result.prime)
+  claim if result is some(field) {
+    not (old @primes).has(field.prime) and @primes.has(field.prime)
   }
 
   claim every prime in old @primes { @primes.has(prime) }
-  claim if succeeds { @primes.size == old @primes.size + 1 and not @is_set_aside }
+  claim @primes.size == old @primes.size + if result is none { 0 } else { 1 }
 
-  if @primes.size >= @options.max_primes { fail @exhausted(:primes) }
+  if @primes.size >= @options.max_primes { return none }
 
   loop {
     field = Field.new((@prime_rng.next() >> 2) | (1 << 62) | 1) else continue
     if @primes.has(field.prime) { continue }
     @primes.add(field.prime)
     @points.clear()
-    @is_set_aside = false
     return field
   }
 }
 
 // Samples the calculation at a new point of the latest field, and skips points where it divides by
-// zero. Returns none if it keeps doing so, as it does if the prime divides one of its constants,
-// and from then on until the next prime.
+// zero. Gives up if it keeps doing so, as it does if the prime divides one of its constants.
 pub fn Sampler.fresh_sample<E>(
   edit self,
   field: Field,
-  calculation: fn(Field, Residue) -> Residue? fails E,
-) -> Sample? fails Exhausted | E {
+  count: Size,
+  calculation: fn(Field, Residue) -> List<Residue>? fails E,
+) -> Draw fails E {
   claim identical(@primes, old @primes)
   claim before ask(_, _) { old @samples + calls_made() < old @options.max_samples } except [
     calculation,
   ]
   claim if succeeds { @has_counted_since(old self) } except [calculation]
-  claim if fails Exhausted(e) {
-    @has_counted_since(old self) and e == @exhausted(:samples) and @samples == @options.max_samples
-  } except [calculation]
+  claim if succeeds and result is :out_of_samples { @samples == @options.max_samples }
 
   // A sample is what the calculation has just answered. No answer with a value is passed over.
   claim before ask(asked, _) {
     identical(asked, field) and calls_made() == calls_skipped()
   } except [calculation]
 
-  claim if succeeds and result is some(sample) {
-    was_just_given(field, sample.x, sample.y)
-  } except [calculation]
+  claim if succeeds and result is :sampled(sample) { was_just_given(field, sample) } except [
+    calculation,
+  ]
 
   // No point is tried twice.
   claim before ask(asked, x) { identical(asked, field) and (old self).is_fresh(field, x) } except [
@@ -128,42 +124,45 @@ pub fn Sampler.fresh_sample<E>(
   ]
   claim if succeeds { @has_noted_since(old self, field) } except [calculation]
 
-  // One run of too many skips sets the prime aside, and it gets no call after that.
-  claim if succeeds { @is_set_aside == (result is none) }
-  claim if succeeds and result is none {
-    calls_skipped() == calls_made()
-      and calls_made() == if old @is_set_aside { 0 } else { old @options.max_skips + 1 }
+  // It gives up after one run of too many skips, and no sooner.
+  claim if succeeds and result is :too_many_skips {
+    calls_skipped() == calls_made() and calls_made() == old @options.max_skips + 1
   } except [calculation]
 
-  claim before ask(_, _) {
-    not old @is_set_aside and calls_made() <= old @options.max_skips
-  } except [calculation]
-
-  if @is_set_aside { return none }
+  claim before ask(_, _) { calls_made() <= old @options.max_skips } except [calculation]
 
   for _ in 0..=@options.max_skips {
     invariant @has_noted_since(old self, field)
 
-    if @samples >= @options.max_samples { fail @exhausted(:samples) }
+    if @samples >= @options.max_samples { return :out_of_samples }
 
     x = @fresh_point(field)
     @samples += 1
-    if ask(field, x, calculation) is some(y) { return Sample { x, y } }
+    if ask(field, x, count, calculation) is some(ys) { return :sampled(Sample { x, ys }) }
     @skipped += 1
   }
 
-  @is_set_aside = true
-  none
+  :too_many_skips
 }
 
 // Every call of the calculation is made here, since a claim can't name a parameter's calls.
-fn ask<E>(field: Field, x: Residue, calculation: fn(Field, Residue) -> Residue? fails E) -> Residue?
-    fails E {
-  claim if succeeds and result is some(y) { field.has(y) }
+fn ask<E>(
+  field: Field,
+  x: Residue,
+  count: Size,
+  calculation: fn(Field, Residue) -> List<Residue>? fails E,
+) -> List<Residue>? fails E {
+  claim if succeeds and result is some(ys) {
+    ys.size == count and every y in ys { field.has(y) }
+  }
 
-  y = try calculation(field, x)
-  field.check(y)
-  y
+  ys = try calculation(field, x)
+  if ys.size != count {
+    panic("the calculation returned a list of length {ys.size}, but its length has to be {count}")
+  }
+
+  for y in ys { field.check(y) }
+  ys
 }
 
 fn Sampler.fresh_point(edit self, field: Field) -> Residue {

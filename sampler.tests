@@ -1,10 +1,17 @@
+fn sampled_point(edit sampler: Sampler, field: Field) -> u64 {
+  :sampled(sample) =
+    sampler.fresh_sample(field, 1, (_, x) => [x]) else panic("it always has a value")
+  field.to_u64(sample.x)
+}
+
+fn next_prime(edit sampler: Sampler) -> u64 {
+  sampler.fresh_field()?.prime else panic("the budget has room")
+}
+
 test "no point is sampled twice, even under a prime so small that draws repeat" {
   field = Field.new(101) else panic("101 is prime")
   var sampler = Sampler.new(Options {}), points = Set<u64>()
-  for _ in 0..101 {
-    sample = sampler.fresh_sample(field, (_, x) => x) else panic("it never divides by zero")
-    points.add(field.to_u64(sample.x))
-  }
+  for _ in 0..101 { points.add(sampled_point(edit sampler, field)) }
 
   expect points.size == 101 and sampler.samples == 101
 }
@@ -12,24 +19,21 @@ test "no point is sampled twice, even under a prime so small that draws repeat" 
 test "a prime that's drawn again is passed over" {
   var sampler = Sampler.new(Options {})
   start = copy sampler.prime_rng
-  first = sampler.fresh_field()
+  first = next_prime(edit sampler)
   sampler.prime_rng = start
-  expect sampler.fresh_field().prime != first.prime
+  expect next_prime(edit sampler) != first
 }
 
 fn first_primes(seed: u64, count: Size) -> List<u64> {
   var sampler = Sampler.new(Options { max_primes: count, seed }), primes = List<u64>()
-  for _ in 0..count { primes.push(sampler.fresh_field().prime) }
+  for _ in 0..count { primes.push(next_prime(edit sampler)) }
   primes
 }
 
 // The field is the same for every seed, so only the points' own stream can make them differ.
 fn first_points(seed: u64, field: Field, count: Size) -> List<u64> {
   var sampler = Sampler.new(Options { seed }), points = List<u64>()
-  for _ in 0..count {
-    sample = sampler.fresh_sample(field, (_, x) => x) else panic("it never divides by zero")
-    points.push(field.to_u64(sample.x))
-  }
+  for _ in 0..count { points.push(sampled_point(edit sampler, field)) }
 
   points
 }

@@ -9,8 +9,8 @@ import ./budget
 import ./field as fields
 import ./formula as formulas
 import ./fraction as fractions
-import ./progress { Point, Progress }
 import ./sampler as sampling { Sampler, calls_made, calls_skipped, primes_drawn }
+import ./search { search }
 
 pub type Field = fields.Field
 pub type Residue = fields.Residue
@@ -47,7 +47,7 @@ pub fn recover<E>(
 
   // Each call is under the latest prime, which is within the budget, and every prime is reported.
   claim before sampling.ask(asked, _) {
-    last Sampler.fresh_field(_) returned field
+    last Sampler.fresh_field(_) returned some(field)
       and identical(field, asked)
       and primes_drawn() <= options.max_primes
   } except [calculation]
@@ -78,25 +78,17 @@ pub fn recover<E>(
       and (e.budget != :samples or e.samples == options.max_samples)
   } except [calculation]
 
-  var sampler = Sampler.new(options), answer = Progress.new(options)
-  loop {
-    field = sampler.fresh_field()
-    answer.start_prime(field)
-    while answer.needs_sample() {
-      sample = sampler.fresh_sample(field, calculation) else break
-      answer.add(Point { field, x: sample.x, y: sample.y })
-    }
-
-    match (answer.outcome() else continue) {
-      :stopped(spent) => fail sampler.exhausted(spent)
-      :settled(found) => return Recovery {
-        formula: found.formula,
-        samples: sampler.samples,
-        skipped: sampler.skipped,
-        primes: found.primes,
-        check_prime: found.check_prime,
-        primes_set_aside: found.primes_set_aside,
-      }
+  report = search(1, (field, x) => [try calculation(field, x)], options)
+  (samples, skipped) = (report.samples, report.skipped)
+  match report.answers[0] {
+    :stopped(spent) => fail Exhausted { budget: spent, samples, skipped }
+    :settled(found) => Recovery {
+      formula: found.formula,
+      samples,
+      skipped,
+      primes: found.primes,
+      check_prime: found.check_prime,
+      primes_set_aside: found.primes_set_aside,
     }
   }
 }

@@ -82,6 +82,13 @@ test "the calculation's own failure is passed on at once" {
   expect calls == 3
 }
 
+test "the failure of a search inside the calculation isn't taken for the outer one's" {
+  expect recover((_, x) => {
+    _ = recover((_, _) => none, Options { max_samples: 7 })
+    x
+  }) fails Exhausted { budget: :samples, samples: 7, skipped: 7 }
+}
+
 test "after the first prime, a lopsided formula takes one sample for each unknown coefficient" {
   long = [Integer.from_int(3).pow(70)] + integers(List.filled(20, 1))
   short = integers([2, 1])
