@@ -9,6 +9,7 @@ import ./budget
 import ./field as fields
 import ./formula as formulas
 import ./fraction as fractions
+import ./progress
 import ./sampler as sampling { Sampler, calls_made, calls_skipped, primes_drawn }
 import ./search { search }
 
@@ -20,6 +21,8 @@ pub type Options = budget.Options
 pub type Positive = budget.Positive
 pub type Budget = budget.Budget
 pub type Exhausted = budget.Exhausted
+pub type Settled = progress.Settled
+pub type Outcome = progress.Outcome
 
 pub data Recovery {
   formula: Formula,
@@ -91,4 +94,44 @@ pub fn recover<E>(
       primes_set_aside: found.primes_set_aside,
     }
   }
+}
+
+// Every answer's formula, in the order of the calculation's list. The counts are of the whole
+// search.
+pub data Recoveries { answers: List<Settled>, samples: Size, skipped: Size }
+
+// A budget stopped at least one answer. Those that were settled have passed their checks.
+pub data Incomplete { answers: List<Outcome>, samples: Size, skipped: Size }
+
+pub Incomplete is Shown {
+  fn text(self) -> LogLine {
+    settled = @answers.count(outcome => outcome is :settled(_))
+    for position, outcome in @answers {
+      if outcome is :stopped(spent) {
+        return "settled {settled} of {@answers.size} answers, and found no formula for the one at position {position} within max_{spent.name}, after {@samples} samples, of which {@skipped} divided by zero"
+      }
+    }
+
+    "settled {settled} of {@answers.size} answers"
+  }
+}
+
+// Like `recover`, for a calculation that returns a list of `count` answers, or none if any of them
+// has to divide by zero. A list of another length is a panic. Each answer is fitted and checked by
+// itself, but they share the calls. The budgets for samples and primes are for the whole search,
+// and the one for degree is for each answer.
+pub fn recover_all<E>(
+  count: Size,
+  calculation: fn(Field, Residue) -> List<Residue>? fails E,
+  options: Options = Options {},
+) -> Recoveries fails Incomplete | E {
+  report = search(count, calculation, options)
+  (samples, skipped) = (report.samples, report.skipped)
+  var answers = List<Settled>()
+  for outcome in report.answers {
+    :settled(found) = outcome else fail Incomplete { answers: report.answers, samples, skipped }
+    answers.push(found)
+  }
+
+  Recoveries { answers, samples, skipped }
 }
