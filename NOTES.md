@@ -1,7 +1,11 @@
 # Notes
 
 ## Open questions about the spec
-None.
+- Is it enough that the panic for a list of the wrong length gives both lengths in a test, in
+  `stet run` and in a `--dev` build? In an optimized build or a release, Stet leaves every value out
+  of a panic, so there it only says that the length was wrong. The package could log them first, but
+  then everyone who calls `recover_all` would have to grant it `may use Log`. I chose no grant, since
+  the same seed makes the same calls, so a development build shows the numbers.
 
 ## Rules that must always hold
 1. I never get a formula unless it has matched fresh samples of my calculation, under a prime that

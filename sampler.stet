@@ -157,8 +157,10 @@ fn ask<E>(
   }
 
   ys = try calculation(field, x)
-  if ys.size != count {
-    panic("the calculation returned a list of length {ys.size}, but its length has to be {count}")
+  returned = ys.size
+  if returned != count {
+    // A release leaves the two numbers out. Logging them would make every importer grant Log.
+    panic("the calculation returned a list of {returned} answers, but the search is for {count}")
   }
 
   for y in ys { field.check(y) }

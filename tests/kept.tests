@@ -3,7 +3,7 @@
 import runtime
 import sim
 import tasks
-import thiele { Field, Options, Recovery, Residue, recover }
+import thiele { Field, Options, Recovery, Residue, recover, recover_all }
 
 const message = "a remainder from another prime was used, but constants have to be made again when the prime changes"
 
@@ -243,4 +243,51 @@ test "a plain number that's read out under one prime is just a whole number unde
   })
 
   expect "{found.formula}" == "x + {found.primes[0] - 1}"
+}
+
+// Runs a search for three answers.
+fn several(
+  calculation: concurrent fn(Field, Residue) -> List<Residue>?,
+  options: Options = Options {},
+) -> Text {
+  outcome(() => {
+    found = recover_all(3, (field, x) => {
+      Calls.note(field.prime)
+      calculation(field, x)
+    }, options)
+
+    "{found.samples} samples"
+  })
+}
+
+test "a list of the wrong length panics in that call, whether it's for a fit or a check" {
+  (wrong_call, length) = (each(1..=6), each(0, 2, 4))
+  ending =
+    several((_, x) => List.filled(if Calls.all().size == wrong_call { length } else { 3 }, x))
+
+  // Stet prints the two numbers beside the message, and test/wrong_length.sh reads them there.
+  expect ending
+    == `the calculation returned a list of {returned} answers, but the search is for {count}`
+  expect Calls.all().size == wrong_call
+}
+
+test "a kept residue panics anywhere in the list, even for an answer that's no longer open" {
+  // By the third prime, the last answer is settled, and the first is settled or given up.
+  (place, (max_degree, earlier_calls)) = (each(0..3), each((1000, 106), (10, 26)))
+  kept = field_of(5211660331011640757).from_int(3)
+  ending = several(
+    (field, x) => {
+      long = field.pow(field.from_int(3), 200)
+      var ys: List<Residue> = [
+        field.pow(x, 50),
+        field.mul(long, x),
+        field.add(x, field.from_int(3)),
+      ]
+      if Set.of(Calls.all()).size >= 3 { ys[place] = kept }
+      ys
+    },
+    Options { max_degree },
+  )
+
+  expect ending == message and Calls.all().size == earlier_calls + 1
 }

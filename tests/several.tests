@@ -200,3 +200,30 @@ test "asking for no answers makes no calls, whatever the budgets" {
   found = recover_all(0, (_, _) => panic("it was called"), options)
   expect found.answers.is_empty() and found.samples == 0 and found.skipped == 0
 }
+
+data Stopped {}
+
+test "the calculation's own failure is passed on at once, even after some answers are settled" {
+  failing_call = each(1, 103, 105)
+  var calls = 0
+  expect recover_all(3, (field, x) => {
+    calls += 1
+    if calls == failing_call { fail Stopped {} }
+    uneven(field, x)
+  }) fails Stopped {}
+
+  expect calls == failing_call
+}
+
+test "the failure of a search inside the calculation is passed on as it is" {
+  options = Options { max_samples: 7 }
+  expect recover_all(2, (_, x) => {
+    _ = recover((_, _) => none, options)
+    [x, x]
+  }) fails thiele.Exhausted { budget: :samples, samples: 7, skipped: 7 }
+
+  expect recover_all(2, (_, x) => {
+    _ = recover_all(1, (_, _) => none, options)
+    [x, x]
+  }) fails Incomplete { answers: [:stopped(:samples)], samples: 7, skipped: 7 }
+}
