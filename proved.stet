@@ -1,13 +1,15 @@
-// Has `recover` proved for any calculation, even one that fails, and not just for the demo's and
-// the benchmark's. A port stands for it, since a proof allows for every answer that a port can
+// Has both searches proved for any calculation, even one that fails, and not just for the demo's
+// and the benchmarks'. A port stands for it, since a proof allows for every answer that a port can
 // give.
 
-import ./thiele { Exhausted, Field, Options, Recovery, Residue }
+import ./thiele { Exhausted, Field, Incomplete, Options, Recoveries, Recovery, Residue }
 
 pub type Answer = value(Residue) | divides_by_zero | gives_up
+pub type Answers = values(List<Residue>) | divides_by_zero | gives_up
 
 pub port Calculation {
   at(field: Field, x: Residue) -> Answer
+  all_at(field: Field, x: Residue) -> Answers
 }
 
 pub data GaveUp {}
@@ -16,6 +18,18 @@ pub fn recover_any(options: Options) -> Recovery fails Exhausted | GaveUp {
   thiele.recover(
     (field, x) => match Calculation.at(field, x) {
       :value(y) => y
+      :divides_by_zero => none
+      :gives_up => fail GaveUp {}
+    },
+    options,
+  )
+}
+
+pub fn recover_all_any(count: Size, options: Options) -> Recoveries fails Incomplete | GaveUp {
+  thiele.recover_all(
+    count,
+    (field, x) => match Calculation.all_at(field, x) {
+      :values(ys) => ys
       :divides_by_zero => none
       :gives_up => fail GaveUp {}
     },

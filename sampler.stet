@@ -114,9 +114,9 @@ pub fn Sampler.fresh_sample<E>(
     identical(asked, field) and calls_made() == calls_skipped()
   } except [calculation]
 
-  claim if succeeds and result is :sampled(sample) { was_just_given(field, sample) } except [
-    calculation,
-  ]
+  claim if succeeds and result is :sampled(sample) {
+    was_just_given(field, sample) and sample.ys.size == count
+  } except [calculation]
 
   // No point is tried twice.
   claim before ask(asked, x) { identical(asked, field) and (old self).is_fresh(field, x) } except [

@@ -10,8 +10,8 @@ import ./field as fields
 import ./formula as formulas
 import ./fraction as fractions
 import ./progress
-import ./sampler as sampling { Sampler, calls_made, calls_skipped, primes_drawn }
-import ./search { search }
+import ./sampler as sampling { calls_made, calls_skipped, primes_drawn }
+import ./search { was_never_done, is_justified, is_new_point, is_within_budgets, search }
 
 pub type Field = fields.Field
 pub type Residue = fields.Residue
@@ -33,6 +33,15 @@ pub data Recovery {
   primes_set_aside: Size,
 }
 
+spec fn Recovery.answer(self) -> Settled {
+  Settled {
+    formula: @formula,
+    primes: @primes,
+    check_prime: @check_prime,
+    primes_set_aside: @primes_set_aside,
+  }
+}
+
 // Returns the formula that the calculation works out. The calculation is given a field and a value
 // of the parameter, and returns its answer in that field, or none if it has to divide by zero. It
 // has to be the same ratio of polynomials in every field. If it uses or returns a Residue from
@@ -41,22 +50,18 @@ pub fn recover<E>(
   calculation: fn(Field, Residue) -> Residue? fails E,
   options: Options = Options {},
 ) -> Recovery fails Exhausted | E {
-  // No point is used twice under a prime, so every sample is fresh.
-  claim before sampling.ask(field, x) {
-    every sampling.ask(asked, earlier) returned _ {
-      asked.prime != field.prime or field.value(earlier) != field.value(x)
-    }
-  } except [calculation]
+  claim if succeeds { is_justified(:settled(result.answer()), 0, options) } except [calculation]
 
-  // Each call is under the latest prime, which is within the budget, and every prime is reported.
-  claim before sampling.ask(asked, _) {
-    last Sampler.fresh_field(_) returned some(field)
-      and identical(field, asked)
-      and primes_drawn() <= options.max_primes
-  } except [calculation]
+  // Every sample is fresh and within the budgets, and the calls stop once a check has passed.
+  claim before sampling.ask(field, x) { is_new_point(field, x) } except [calculation]
+  claim before sampling.ask(field, _) { is_within_budgets(field, options) } except [calculation]
+  claim before sampling.ask(_, _) { was_never_done() } except [calculation]
 
+  // Every prime and every call is reported.
   claim if succeeds {
     result.primes.size + result.primes_set_aside + 1 == primes_drawn()
+      and result.samples == calls_made()
+      and result.skipped == calls_skipped()
   } except [calculation]
 
   claim if succeeds { not result.primes.has(result.check_prime) }
@@ -69,16 +74,10 @@ pub fn recover<E>(
     max(result.formula.numerator.size, result.formula.denominator.size) - 1 <= options.max_degree
   }
 
-  // The calculation is never called more often than the budget allows, and every call is reported.
-  claim before sampling.ask(_, _) { calls_made() < options.max_samples } except [calculation]
-  claim if succeeds {
-    result.samples == calls_made() and result.skipped == calls_skipped()
-  } except [calculation]
-
   claim if fails Exhausted(e) {
     e.samples == calls_made()
       and e.skipped == calls_skipped()
-      and (e.budget != :samples or e.samples == options.max_samples)
+      and is_justified(:stopped(e.budget), 0, options)
   } except [calculation]
 
   report = search(1, (field, x) => [try calculation(field, x)], options)
@@ -125,6 +124,31 @@ pub fn recover_all<E>(
   calculation: fn(Field, Residue) -> List<Residue>? fails E,
   options: Options = Options {},
 ) -> Recoveries fails Incomplete | E {
+  claim if succeeds {
+    result.answers.size == count
+      and (every i in 0..count { is_justified(:settled(result.answers[i]), i, options) })
+      and result.samples == calls_made()
+      and result.skipped == calls_skipped()
+  } except [calculation]
+
+  claim if fails Incomplete(e) {
+    e.answers.size == count
+      and (every i in 0..count { is_justified(e.answers[i], i, options) })
+      and (any outcome in e.answers { outcome is :stopped(_) })
+      and e.samples == calls_made()
+      and e.skipped == calls_skipped()
+  } except [calculation]
+
+  // A failure keeps every answer that was settled.
+  claim if fails Incomplete(e) {
+    last search returned searched and identical(e.answers, searched.answers)
+  } except [calculation]
+
+  // Every sample is fresh and within the budgets, and the calls stop once no answer is open.
+  claim before sampling.ask(field, x) { is_new_point(field, x) } except [calculation]
+  claim before sampling.ask(field, _) { is_within_budgets(field, options) } except [calculation]
+  claim before sampling.ask(_, _) { count > 0 and was_never_done() } except [calculation]
+
   report = search(count, calculation, options)
   (samples, skipped) = (report.samples, report.skipped)
   var answers = List<Settled>()
