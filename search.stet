@@ -195,12 +195,7 @@ fn start_prime(field: Field, edit answers: [Progress]) {
   proved require every answer in answers { not answer.primes.has(field.prime) }
   claim every i in 0..answers.size { answers[i].has_started((old answers)[i], field) }
 
-  for i, edit answer in answers {
-    invariant every j in 0..i { answers[j].has_started((old answers)[j], field) }
-    invariant every j in i..answers.size { identical(answers[j], (old answers)[j]) }
-
-    answer.start_prime(field)
-  }
+  for edit answer in answers { answer.start_prime(field) }
 }
 
 // Samples under one prime for as long as any answer needs it, or until there are too many skips in
@@ -331,13 +326,5 @@ fn share(field: Field, sample: Sample, edit answers: [Progress]) {
     answers[i].has_added((old answers)[i], Point { field, x: sample.x, y: sample.ys[i] })
   }
 
-  for i, edit answer in answers {
-    invariant every j in 0..i {
-      answers[j].has_added((old answers)[j], Point { field, x: sample.x, y: sample.ys[j] })
-    }
-
-    invariant every j in i..answers.size { identical(answers[j], (old answers)[j]) }
-
-    answer.add(Point { field, x: sample.x, y: sample.ys[i] })
-  }
+  for i, edit answer in answers { answer.add(Point { field, x: sample.x, y: sample.ys[i] }) }
 }
