@@ -87,24 +87,88 @@ degree. These times are from bench/main.stet on one core, and include its calcul
 If you raise `max_primes`, the time grows with the cube of the number of primes that are needed. A
 coefficient of 30,000 bits takes 0.5 s, and one of 120,000 bits takes 40 s.
 
+## Several answers in one search
+If one call gives you several answers, tell `recover_all` how many, and return them in a list. It
+takes the same options, and each call serves every answer that's still open.
+
+```stet
+import local/thiele { Field, Residue }
+
+// A gambler stops at 0 or 4 coins, and wins each bet with chance x. These are the chances of
+// reaching 4 from 1, 2 and 3 coins.
+fn chances(field: Field, x: Residue) -> List<Residue>? {
+  lose = field.sub(field.one, x)
+  two = try field.div(field.mul(x, x), field.add(field.mul(x, x), field.mul(lose, lose)))
+  [field.mul(x, two), two, field.add(x, field.mul(lose, two))]
+}
+
+fn main() {
+  found = thiele.recover_all(3, chances)
+  Console.print("{found.answers[1].formula}")  // (1/2*x^2) / (x^2 - x + 1/2)
+  Console.print("{found.samples} samples")  // 10 samples
+
+  // If a budget stops some answers, the failure keeps the others.
+  _ = thiele.recover_all(3, chances, thiele.Options { max_degree: 2 }) catch e {
+    for outcome in e.answers {
+      match outcome {
+        :settled(answer) => Console.print("{answer.formula}")
+        :stopped(budget) => Console.print("out of {budget.name}")
+      }
+    }
+
+    return
+  }
+}
+```
+
+- **The result** is a `Recoveries`. Its `answers` are in your list's order, and each is a `Settled`,
+  with its own `formula`, `primes`, `check_prime` and `primes_set_aside`. Its `samples` and
+  `skipped` count each call once. If you ask for no answers, there are no calls.
+- **Each answer is treated as it would be alone,** given the same samples. It's settled once its
+  formula has passed its check, and its later values are ignored.
+- **Returning none** skips that point for every answer. Too many skips in a row end the prime, but a
+  fit or a check that was already finished under it stands.
+- **`max_samples` and `max_primes`** are for the whole search, and stop every answer that's still
+  open. `max_degree` gives up just the answer that exceeds it. If any answer was stopped, the search
+  fails with `Incomplete`, which has the counts, and an `Outcome` for each answer, as above.
+- **A list of the wrong length** panics in that call. A test, `stet run` or a `--dev` build prints
+  both lengths, but Stet leaves values out of an optimized build's panics. A residue of another
+  prime panics anywhere in the list, even in the place of an answer that's no longer open.
+
+bench/states.stet finds the expected wait from every state of a chain, by a dense elimination.
+
+| States | Degree | Samples | Time | Share in the elimination |
+|-|-|-|-|-|
+| 30 | 30 | 623 | 0.04 s | 47% |
+| 100 | 2 | 303 | 0.3 s | 68% |
+| 100 | 100 | 6,871 | 7 s | 76% |
+
 ## What's proved
-These hold for any options and any calculation. None of them says that a formula is found.
-- **The check.** A formula is returned only if it has just matched `checks` samples, with no
-  mismatch, under a prime that isn't among the `primes` that built it. A match means that the
-  formula's exact value at that point is a fraction whose remainder is the calculation's answer.
-  No point is used twice under the same prime, so each of those samples is fresh.
-- **Skipped points.** Only a value that the calculation has just given is fitted or checked, so a
-  skipped point never is.
-- **Stopping.** A fit ends only when it has reported `checks` agreements in a row, and no call
-  follows a check that passed. That it reports an agreement when it should is only tested.
+These hold for any options and any calculation, for `recover` and for each answer of `recover_all`,
+even one that's handed over in a failure. None of them says that a formula is found.
+- **The check.** A formula is returned only if it has matched the first `checks` samples under its
+  `check_prime`, which isn't among the `primes` that built it. A match means that the
+  formula's exact value at that point is a fraction whose remainder is the calculation's answer
+  in that formula's place. No point is used twice under a prime, so each of those samples is fresh.
+- **Skipped points.** Only a value that the calculation gave is fitted or checked, so a skipped
+  point never is. A prime gets no call after more than `max_skips` skips in a row.
+- **Stopping.** A fit ends only when it has reported `checks` agreements in a row. The calculation
+  is only called while some answer is in the middle of a fit or a check, and never once all are
+  settled or given up. That a fit reports an agreement when it should is only tested.
+- **Sharing.** Under each prime, an open answer is given just the values in its own place, in order.
+  The calls go on while any answer needs them, unless there are too many skips or the samples run
+  out. An answer that's settled or given up never changes, and a failure keeps it.
 - **Unlucky primes.** No prime's fit has a higher degree than the formula, and a prime whose fit has
   a lower one isn't among the `primes`. Each coefficient is lifted from the one number, below the
   product of those primes, that agrees with all of their fits. The fits themselves, and the lifting
   from that number to a fraction, are only tested.
 - **Budgets.** The calculation is never called more than `max_samples` times or under more than
   `max_primes` primes, and a formula's degrees are within `max_degree`. `samples` and `skipped`
-  count the calls exactly, in a result and in `Exhausted`. `primes`, `primes_set_aside` and the
-  `check_prime` add up to the number of primes that were drawn.
+  count the calls exactly, in a result and in a failure. `primes`, `primes_set_aside` and the
+  `check_prime` add up to the number of primes that had been drawn when the answer was settled. A
+  failure only blames `max_samples` or `max_primes` if that was all spent.
+- **A list's length** is checked on every call, and it's proved that no list of another length is
+  taken as a sample.
 - **The field.** `add`, `sub`, `neg`, `mul`, `pow`, `div`, `inverse`, the conversions and
   `Fraction.modulo` give the right remainder. The three that divide return none exactly if the
   divisor's remainder is zero. `==` and `is_zero` go by the value, for residues of one prime.
@@ -117,7 +181,7 @@ These hold for any options and any calculation. None of them says that a formula
 Otherwise the proofs are about calls that return or fail, so they don't rule out a panic or an
 endless loop. They rely on the claims of Stet's `big` and `random`. They see the calculation through
 the short function `ask` in sampler.stet. It's only tested that `ask` calls it once and passes its
-answer on, and that nothing else calls it.
+answers on, that `recover` wraps its one answer in a list as it is, and that nothing else calls it.
 
 ## What's checked at run time
 If one of these fails, which would be a bug in the package, it panics and returns nothing.
@@ -133,9 +197,12 @@ If one of these fails, which would be a bug in the package, it panics and return
 - That the formula is found and is the right one, against generated formulas whose answer is known,
   that no more primes are used than its coefficients call for, and that a budget only runs out when
   it has to.
-- That a prime is set aside after more than `max_skips` skips in a row, and then never used.
+- That each of several answers ends just as it would alone, so that its formula doesn't depend on
+  the others or on its place, against a plain replay of the same calls. Also the text of
+  `Incomplete`.
+- That too many skips in a row drop an unfinished fit or check, and leave a finished one standing.
 - That the search itself never mixes primes, so a calculation that keeps to the rules never gets
-  that panic. Also the panic's message, and that it comes in the first call that breaks them.
+  that panic. Also the panics' messages, and that each comes in the first call with that slip.
 - The fit and the search for fractions, against small cases and plain versions.
 - That `Field.new` accepts exactly the odd primes, with a composite for each of its seven witnesses.
 - That the seed chooses the primes and the points, that they're spread over their whole ranges, and

@@ -11,7 +11,7 @@ import ./formula as formulas
 import ./fraction as fractions
 import ./progress
 import ./sampler as sampling { calls_made, calls_skipped, primes_drawn }
-import ./search { was_never_done, is_justified, is_new_point, is_within_budgets, search }
+import ./search { is_justified, is_new_point, is_within_budgets, search, was_never_done }
 
 pub type Field = fields.Field
 pub type Residue = fields.Residue
