@@ -88,6 +88,11 @@ pub fn search<E>(
   claim before sampling.ask(field, _) { is_within_budgets(field, options) } except [calculation]
   claim before sampling.ask(_, _) { count > 0 and was_never_done() } except [calculation]
 
+  // A prime's calls are all made in one run, so too many skips end it for good.
+  claim before sample_prime(field, _) {
+    every sample_prime(earlier, _) returned _ { earlier.prime != field.prime }
+  } except [calculation]
+
   claim if succeeds {
     result.answers.size == count and result.samples <= options.max_samples
   }
@@ -132,6 +137,7 @@ pub fn search<E>(
     invariant sampler.samples == calls_made() and sampler.skipped == calls_skipped()
     invariant sampler.primes.size == primes_drawn()
     invariant every sampling.ask(asked, _) returned _ { sampler.primes.has(asked.prime) }
+    invariant every sample_prime(earlier, _) returned _ { sampler.primes.has(earlier.prime) }
     invariant every answer in answers {
       answer.options == options
         and (every prime in answer.primes { sampler.primes.has(prime) })
