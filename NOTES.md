@@ -1,11 +1,11 @@
 # Notes
 
 ## Open questions about the spec
-- Is it enough that the panic for a list of the wrong length gives both lengths in a test, in
-  `stet run` and in a `--dev` build? In an optimized build or a release, Stet leaves every value out
-  of a panic, so there it only says that the length was wrong. The package could log them first, but
-  then everyone who calls `recover_all` would have to grant it `may use Log`. I chose no grant, since
-  the same seed makes the same calls, so a development build shows the numbers.
+- Is it right that `confirm` passes over a prime that built the formula? The ticket has it start
+  with the seed's first prime, but under the seed that found the formula, which is what the defaults
+  give, that prime usually built it. A check there would break rule 1, and would confirm x + 3
+  against x + 3 + that prime. So I kept rule 1: such a prime gets no calls, and counts against
+  `max_primes` like any other that's drawn. The ticket's cases use two seeds, so none is affected.
 
 ## Rules that must always hold
 1. I never get a formula unless it has matched fresh samples of my calculation, under a prime that
@@ -26,6 +26,9 @@
    that I'm handed, even in a failure, has passed its own check under a prime that didn't build it.
 10. The calculation is only called while some open answer needs that call. An answer is open until
     it has passed its check or been given up.
+11. An earlier formula is never confirmed if any sample of that run disagreed with it.
+12. The samples that a confirmation tells me of are the calls that it made, and none follows its
+    verdict.
 
 Rules 2, 4 and 9 have one limit. A calculation that's built on the seed's own primes can get a wrong
 formula, as x + p*q does for the first two, which comes back as "x". If it's built on the seed's
@@ -38,14 +41,19 @@ under one prime move the points under the next.
 - A remainder needn't be usable as a key. It matters more that `==` panics between primes.
 - The default seed is fixed, so that runs repeat.
 - Samples matter more than time, so fractions are sought after every prime.
-- A prime that fails to confirm a formula goes on to help build the next one, unless it has
-  divided by zero more than `max_skips` times in a row.
+- In a search, a prime that fails to confirm a formula goes on to help build the next one, unless it
+  has divided by zero more than `max_skips` times in a row.
 - Too many skips in a row end a prime, but a fit or a check that was finished under it stands.
-- A prime counts as set aside for an answer if it came before the one that confirmed the formula,
-  and didn't build it.
+- A prime counts as set aside for an answer if it came before the one that checked the formula in
+  its search, and didn't build it. A confirmation never changes that number.
 - The budgets for samples and primes are for the whole search. The one that runs out is reported for
   every open answer, even one that was only waiting for the next prime. The budget for degree is for
   each answer, and the others go on.
-- A list of the wrong length is reported before any remainder of another prime that's in it.
+- A list of the wrong length is reported before any remainder of another prime that's in it. It's
+  enough that a test or a development build shows both lengths, and callers grant nothing for it.
 - A calculation that always divides by zero runs out of primes, and the failure says that every
   sample was skipped.
+- A confirmation may use the prime that last checked the formula, or one that its search set aside,
+  since neither built it.
+- A formula differs at a point where it has a pole and the calculation has a value.
+- A formula above the budget for degree is reported as that, even if another budget is 0.
