@@ -6,11 +6,12 @@
 pub module
 
 import ./budget
+import ./confirmation { reach_verdict }
 import ./field as fields
 import ./formula as formulas
 import ./fraction as fractions
 import ./progress
-import ./sampler as sampling { calls_made, calls_skipped, primes_drawn }
+import ./sampler as sampling { Sampler, calls_made, calls_skipped, primes_drawn }
 import ./search { is_justified, is_new_point, is_within_budgets, search, was_never_done }
 
 pub type Field = fields.Field
@@ -33,7 +34,8 @@ pub data Recovery {
   primes_set_aside: Size,
 }
 
-spec fn Recovery.answer(self) -> Settled {
+// The result without its counts, which is what `confirm` takes.
+pub fn Recovery.answer(self) -> Settled {
   Settled {
     formula: @formula,
     primes: @primes,
@@ -158,4 +160,40 @@ pub fn recover_all<E>(
   }
 
   Recoveries { answers, samples, skipped }
+}
+
+// The calculation's value at this point, under this prime, isn't the formula's. `samples` includes
+// that call.
+pub data Differs { prime: u64, point: u64, samples: Size, skipped: Size }
+
+pub Differs is Shown {
+  fn text(self) -> LogLine {
+    "the formula differs from the calculation at {@point} modulo {@prime}, after {@samples} samples, of which {@skipped} divided by zero"
+  }
+}
+
+// Checks an answer that either search found against a calculation like `recover`'s, and fits
+// nothing. It's confirmed once it has matched `checks` samples under one prime that didn't build
+// it, and differs at the first that it doesn't match. The budgets, the counts and the check prime
+// are this run's, and the rest of the result is as it was given.
+pub fn confirm<E>(
+  earlier: Settled,
+  calculation: fn(Field, Residue) -> Residue? fails E,
+  options: Options = Options {},
+) -> Recovery fails Differs | Exhausted | E {
+  var sampler = Sampler.new(options)
+  verdict = reach_verdict(earlier, edit sampler, (field, x) => [try calculation(field, x)])
+  (samples, skipped) = (sampler.samples, sampler.skipped)
+  match verdict {
+    :stopped(spent) => fail Exhausted { budget: spent, samples, skipped }
+    :differs(place) => fail Differs { prime: place.prime, point: place.point, samples, skipped }
+    :confirmed(check_prime) => Recovery {
+      formula: earlier.formula,
+      samples,
+      skipped,
+      primes: earlier.primes,
+      check_prime,
+      primes_set_aside: earlier.primes_set_aside,
+    }
+  }
 }

@@ -1,0 +1,118 @@
+// Confirming an earlier formula against another calculation.
+
+import thiele { Differs, Exhausted, Field, Options, Recovery, Residue, Settled }
+import thiele { confirm, recover, recover_all }
+
+// The default seed's first primes, and its first points under p1.
+const p1: u64 = 5211660331011640757
+const p2: u64 = 7334978386133427217
+const first_point: u64 = 4649349130743617440
+const second_point: u64 = 2821202497538864016
+
+// Seed 7's first primes.
+const q1: u64 = 5402250900614691551
+const q2: u64 = 5205503734236886361
+const q3: u64 = 4836298046319286081
+
+fn found_with_seed_7(calculation: fn(Field, Residue) -> Residue?) -> Settled {
+  recover(calculation, Options { seed: 7 }).answer()
+}
+
+fn x_plus_3(field: Field, x: Residue) -> Residue? { field.add(x, field.from_int(3)) }
+
+fn x_plus_4(field: Field, x: Residue) -> Residue? { field.add(x, field.from_int(4)) }
+
+fn expect_confirmed(found: Recovery, earlier: Settled, prime: u64, samples: Size, skipped: Size) {
+  expect found.formula == earlier.formula and found.primes == earlier.primes
+  expect found.primes_set_aside == earlier.primes_set_aside
+  expect found.check_prime == prime and found.samples == samples and found.skipped == skipped
+}
+
+// (x^2 - 9) / (x - 3)
+fn unreduced(field: Field, x: Residue) -> Residue? {
+  field.div(field.sub(field.mul(x, x), field.from_int(9)), field.sub(x, field.from_int(3)))
+}
+
+test "x + 3 is confirmed from the seed's first two points, under its first prime" {
+  earlier = found_with_seed_7(x_plus_3)
+  var calls = List<(u64, u64)>()
+  found = confirm(earlier, (field, x) => {
+    calls.push((field.prime, field.to_u64(x)))
+    unreduced(field, x)
+  })
+
+  expect calls == [(p1, first_point), (p1, second_point)]
+  expect "{found.formula}" == "x + 3" and found.primes == [q1] and found.primes_set_aside == 0
+  expect_confirmed(found, earlier, p1, 2, 0)
+  expect_confirmed(confirm(earlier, unreduced, Options { checks: 5 }), earlier, p1, 5, 0)
+}
+
+test "a formula differs at the first sample that doesn't match, and no call follows" {
+  (matching, point) = each((0, first_point), (1, second_point))
+  var calls = 0
+  expect confirm(found_with_seed_7(x_plus_3), (field, x) => {
+    calls += 1
+    if calls <= matching { x_plus_3(field, x) } else { x_plus_4(field, x) }
+  }) fails Differs { prime: p1, point, samples: matching + 1, skipped: 0 }
+
+  expect calls == matching + 1
+}
+
+test "a difference says where it is" {
+  expect "{Differs { prime: 101, point: 7, samples: 3, skipped: 1 }}"
+    == "the formula differs from the calculation at 7 modulo 101, after 3 samples, of which 1 divided by zero"
+}
+
+test "the primes that built a formula and those set aside are kept, and cost this run nothing" {
+  earlier = found_with_seed_7(unlucky)
+  expect earlier.primes == [q2, q3] and earlier.primes_set_aside == 1
+  expect_confirmed(confirm(earlier, unlucky, Options { max_primes: 1 }), earlier, p1, 2, 0)
+}
+
+// q1 * x^2 + x
+fn unlucky(field: Field, x: Residue) -> Residue? {
+  field.add(field.mul(field.from_u64(q1), field.mul(x, x)), x)
+}
+
+// A gambler's chance of reaching 4 coins from 2.
+fn from_two(field: Field, x: Residue) -> Residue? {
+  lose = field.sub(field.one, x)
+  field.div(field.mul(x, x), field.add(field.mul(x, x), field.mul(lose, lose)))
+}
+
+test "an entry of a search for several answers can be confirmed, and another differs" {
+  chances = recover_all(
+    3,
+    (field, x) => {
+      two = try from_two(field, x)
+      [field.mul(x, two), two, field.add(x, field.mul(field.sub(field.one, x), two))]
+    },
+    Options { seed: 7 },
+  ).answers
+
+  expect "{chances[1].formula}" == "(1/2*x^2) / (x^2 - x + 1/2)"
+  expect_confirmed(confirm(chances[1], from_two), chances[1], p1, 2, 0)
+  expect confirm(chances[0], from_two) fails Differs {
+    prime: p1,
+    point: first_point,
+    samples: 1,
+    skipped: 0,
+  }
+}
+
+test "under the seed that found it, the primes that built a formula get no calls, but count" {
+  earlier = recover(x_plus_3).answer()
+  expect earlier.primes == [p1]
+  expect_confirmed(confirm(earlier, x_plus_3), earlier, p2, 2, 0)
+  expect confirm(earlier, x_plus_3, Options { max_primes: 1 }) fails Exhausted {
+    budget: :primes,
+    samples: 0,
+    skipped: 0,
+  }
+
+  // Under p1, this calculation would have matched.
+  expect confirm(
+    earlier,
+    (field, x) => x_plus_3(field, field.add(x, field.from_u64(p1))),
+  ) fails Differs { prime: p2, samples: 1, .. }
+}
