@@ -1,6 +1,6 @@
 // Confirming an earlier formula against another calculation.
 
-import thiele { Differs, Exhausted, Field, Options, Recovery, Residue, Settled }
+import thiele { Budget, Differs, Exhausted, Field, Options, Recovery, Residue, Settled }
 import thiele { confirm, recover, recover_all }
 
 // The default seed's first primes, and its first points under p1.
@@ -115,4 +115,114 @@ test "under the seed that found it, the primes that built a formula get no calls
     earlier,
     (field, x) => x_plus_3(field, field.add(x, field.from_u64(p1))),
   ) fails Differs { prime: p2, samples: 1, .. }
+}
+
+test "a prime under which the calculation keeps dividing by zero gives way to the next" {
+  earlier = found_with_seed_7(x_plus_3)
+  expect_confirmed(confirm(earlier, by_way_of_p1), earlier, p2, 35, 33)
+  expect confirm(earlier, by_way_of_p1, Options { max_primes: 1 }) fails Exhausted {
+    budget: :primes,
+    samples: 33,
+    skipped: 33,
+  }
+
+  expect confirm(earlier, (field, x) => field.div(x, field.zero)) fails Exhausted {
+    budget: :primes,
+    samples: 8_448,
+    skipped: 8_448,
+  }
+}
+
+fn by_way_of_p1(field: Field, x: Residue) -> Residue? {
+  field.div(field.mul(try x_plus_3(field, x), field.from_u64(p1)), field.from_u64(p1))
+}
+
+test "a match is kept through 32 skips in a row, and the check starts again after 33" {
+  (run, prime, samples) = each((32, p1, 34), (33, p2, 36))
+  earlier = found_with_seed_7(x_plus_3)
+  var calls = 0
+  found = confirm(earlier, (field, x) => {
+    calls += 1
+    if 1 < calls <= 1 + run { none } else { x_plus_3(field, x) }
+  })
+
+  expect_confirmed(found, earlier, prime, samples, run)
+  expect calls == samples
+}
+
+// x / (p1 * x + 1)
+fn over_p1(field: Field, x: Residue) -> Residue? {
+  field.div(x, field.add(field.mul(field.from_u64(p1), x), field.one))
+}
+
+test "a prime that divides a coefficient's denominator gets no calls, but counts" {
+  earlier = found_with_seed_7(over_p1)
+  expect "{earlier.formula}" == "(1/5211660331011640757*x) / (x + 1/5211660331011640757)"
+  var primes = List<u64>()
+  found = confirm(earlier, (field, x) => {
+    primes.push(field.prime)
+    over_p1(field, x)
+  })
+
+  expect primes == [p2, p2]
+  expect_confirmed(found, earlier, p2, 2, 0)
+  expect confirm(earlier, over_p1, Options { max_primes: 1 }) fails Exhausted {
+    budget: :primes,
+    samples: 0,
+    skipped: 0,
+  }
+}
+
+// x^50, or 1 over that.
+fn power_50(field: Field, x: Residue, is_inverted: Bool) -> Residue? {
+  if is_inverted { field.inverse(field.pow(x, 50)) } else { field.pow(x, 50) }
+}
+
+test "the budgets are this run's alone, and the degree of either polynomial is tested first" {
+  is_inverted = each(false, true)
+  earlier = found_with_seed_7((field, x) => power_50(field, x, is_inverted))
+  found = confirm(earlier, (field, x) => power_50(field, x, is_inverted), Options {
+    max_samples: 2,
+    max_degree: 50,
+  })
+
+  expect_confirmed(found, earlier, p1, 2, 0)
+
+  (options, budget, samples) = each(
+    (Options { max_samples: 1 }, Budget.samples, 1),
+    (Options { max_degree: 49 }, Budget.degree, 0),
+    (Options { max_degree: 49, max_samples: 0, max_primes: 0 }, Budget.degree, 0),
+  )
+
+  var calls = 0
+  expect confirm(earlier, (field, x) => {
+    calls += 1
+    power_50(field, x, is_inverted)
+  }, options) fails Exhausted { budget, samples, skipped: 0 }
+
+  expect calls == samples
+}
+
+test "a formula differs where it has a pole and the calculation has a value" {
+  earlier =
+    found_with_seed_7((field, x) => field.inverse(field.sub(x, field.from_u64(first_point))))
+  expect confirm(earlier, (field, _) => field.zero) fails Differs {
+    prime: p1,
+    point: first_point,
+    samples: 1,
+    skipped: 0,
+  }
+}
+
+data Stopped {}
+
+test "the calculation's own failure ends a confirmation at once" {
+  var calls = 0
+  expect confirm(found_with_seed_7(x_plus_3), (field, x) => {
+    calls += 1
+    if calls == 2 { fail Stopped {} }
+    x_plus_3(field, x)
+  }) fails Stopped {}
+
+  expect calls == 2
 }

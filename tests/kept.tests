@@ -3,7 +3,7 @@
 import runtime
 import sim
 import tasks
-import thiele { Field, Options, Recovery, Residue, recover, recover_all }
+import thiele { Field, Options, Recovery, Residue, confirm, recover, recover_all }
 
 const message = "a remainder from another prime was used, but constants have to be made again when the prime changes"
 
@@ -290,4 +290,21 @@ test "a kept residue panics anywhere in the list, even for an answer that's no l
   )
 
   expect ending == message and Calls.all().size == earlier_calls + 1
+}
+
+test "a residue that's kept from a confirmation's first prime panics in its 34th call" {
+  earlier = recover((field, x) => field.add(x, field.from_int(3)), Options { seed: 7 }).answer()
+  ending = outcome(() => {
+    var first: Residue? = none
+    found = confirm(earlier, (field, x) => {
+      Calls.note(field.prime)
+      kept = first else x
+      first = kept
+      if field.prime == 5211660331011640757 { none } else { kept }
+    })
+
+    "{found.formula}"
+  })
+
+  expect ending == message and Calls.all().size == 34
 }
