@@ -1,5 +1,5 @@
-// Times the recovery of formulas of several shapes, and compares each with the right answer. The
-// calculations are as cheap as they can be, so most of the time is the package's own.
+// Times the recovery of formulas of several shapes, compares each with the right answer, and times
+// its confirmation. The calculations are cheap, so most of the time is the package's own.
 
 import big { Integer, Nat }
 import random
@@ -61,6 +61,15 @@ fn run(shape: Shape) {
 
   name = "degrees {shape.top_degree}/{shape.bottom_degree}, {8 * shape.bytes} bits"
   Console.print("{name}: {found.samples} samples, {found.primes.size} primes, {elapsed}")
+
+  // The seed is the search's, so each prime that built the formula has to be passed over.
+  confirming = Clock.monotonic()
+  confirmed = thiele.confirm(found.answer(), (field, x) => {
+    (above, below) = (top.map(n => field.from_integer(n)), bottom.map(n => field.from_integer(n)))
+    field.div(value_at(field, above, x), value_at(field, below, x))
+  })
+
+  Console.print("  confirmed from {confirmed.samples} samples, {Clock.monotonic() - confirming}")
 }
 
 fn main() {

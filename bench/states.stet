@@ -82,6 +82,14 @@ fn run(chain: Chain) {
   name = "{chain.states} states, degree {chain.seeded}"
   percent = 100 * eliminating.micros() / elapsed.micros()
   Console.print("{name}: {found.samples} samples, {elapsed}, {percent}% in the elimination")
+
+  confirming = Clock.monotonic()
+  confirmed =
+    thiele.confirm(found.answers[0], (other, x) => (try waits(chances, chain.seeded, other, x))[0])
+
+  Console.print(
+    "  one confirmed from {confirmed.samples} samples, {Clock.monotonic() - confirming}"
+  )
 }
 
 fn main() {
