@@ -1,15 +1,65 @@
 // Checks an earlier formula against a calculation, and fits nothing.
 
-import ./budget { Budget }
-import ./field { Field, Residue }
-import ./image { Image }
+import ./budget { Budget, Options }
+import ./field as fields { Field, Residue }
+import ./formula { Formula }
 import ./progress { Settled }
-import ./sampler { Sampler }
+import ./sampler as sampling { Sampler, calls_made, primes_drawn, values_under }
+import ./search { is_new_point, is_within_budgets }
 
+// A formula that's confirmed names the prime that it was checked under.
 pub type Verdict = confirmed(u64) | differs(Place) | stopped(Budget)
 
 // Where a sample was taken.
 pub data Place { prime: u64, point: u64 }
+
+// In a function's claims, this is true if each value that the calculation has given is the
+// formula's.
+pub spec fn has_always_matched(formula: Formula) -> Bool {
+  every sampling.ask(field, x) returned answer {
+    if answer is some(ys) { ys.size == 1 and formula.matches(field, x, ys[0]) }
+  }
+}
+
+// True if the latest call was at this place, and gave a value that isn't the formula's.
+pub spec fn has_just_differed(formula: Formula, place: Place) -> Bool {
+  last sampling.ask(field, x) returned some(ys)
+    and field.prime == place.prime
+    and field.value(x) == place.point
+    and ys.size == 1
+    and not formula.matches(field, x, ys[0])
+}
+
+// True if no other prime has had a value.
+spec fn is_all_under(prime: u64) -> Bool {
+  every other: u64 { other == prime or values_under(other) == 0 }
+}
+
+// True if no call so far has differed, and no prime has had all of its matches.
+pub spec fn is_undecided(formula: Formula, checks: Int) -> Bool {
+  has_always_matched(formula) and every prime: u64 { values_under(prime) < checks }
+}
+
+// True if either polynomial has a higher degree than this.
+pub spec fn is_above(formula: Formula, max_degree: Int) -> Bool {
+  formula.numerator.size - 1 > max_degree or formula.denominator.size - 1 > max_degree
+}
+
+// True if the calls so far bear the verdict out.
+pub spec fn is_borne_out(verdict: Verdict, earlier: Settled, options: Options) -> Bool {
+  formula = earlier.formula
+  match verdict {
+    :confirmed(prime) => has_always_matched(formula)
+      and values_under(prime) == options.checks
+      and not earlier.primes.has(prime)
+    :differs(place) => has_just_differed(formula, place)
+    :stopped(:samples) =>
+      is_undecided(formula, options.checks) and calls_made() == options.max_samples
+    :stopped(:primes) =>
+      is_undecided(formula, options.checks) and primes_drawn() == options.max_primes
+    :stopped(:degree) => is_above(formula, options.max_degree) and calls_made() == 0
+  }
+}
 
 // Tries one prime after another, until a check ends or a budget runs out.
 pub fn reach_verdict<E>(
@@ -17,32 +67,97 @@ pub fn reach_verdict<E>(
   edit sampler: Sampler,
   calculation: fn(Field, Residue) -> List<Residue>? fails E,
 ) -> Verdict fails E {
+  spec options = old sampler.options
+
+  proved require sampler.samples == 0 and sampler.primes.is_empty()
+  claim if succeeds { is_borne_out(result, earlier, options) } except [calculation]
+  claim if succeeds { sampler.has_counted_since(old sampler) } except [calculation]
+  claim if is_above(earlier.formula, options.max_degree) {
+    succeeds and result is :stopped(:degree)
+  }
+
+  claim before sampling.ask(field, x) { is_new_point(field, x) } except [calculation]
+  claim before sampling.ask(field, _) { is_within_budgets(field, options) } except [calculation]
+  claim before sampling.ask(field, _) {
+    is_undecided(earlier.formula, options.checks) and not earlier.primes.has(field.prime)
+  } except [calculation]
+
   formula = earlier.formula
   if max(formula.numerator.size, formula.denominator.size) - 1 > sampler.options.max_degree {
     return :stopped(:degree)
   }
 
   loop {
+    invariant sampler.options == options and sampler.has_counted_since(old sampler)
+    invariant sampler.primes.size == primes_drawn()
+    invariant every sampling.ask(asked, _) returned _ { sampler.primes.has(asked.prime) }
+    invariant every prime: u64 { sampler.primes.has(prime) or values_under(prime) == 0 }
+    invariant is_undecided(formula, options.checks)
+
     field = sampler.fresh_field() else return :stopped(:primes)
 
     // The seed that found the formula draws the primes that built it, and they can't check it.
     if earlier.primes.has(field.prime) { continue }
-    image = formula.modulo(field) else continue
-    if check_image(image, edit sampler, calculation) is some(verdict) { return verdict }
+    if check_under(field, formula, edit sampler, calculation) is some(verdict) { return verdict }
   }
 }
 
-// Checks the formula under one prime. Returns none if there are too many skips in a row.
-fn check_image<E>(
-  image: Image,
+// Checks the formula under one prime. Returns none if that prime divides a coefficient's
+// denominator, or if there are too many skips in a row.
+fn check_under<E>(
+  field: Field,
+  formula: Formula,
   edit sampler: Sampler,
   calculation: fn(Field, Residue) -> List<Residue>? fails E,
 ) -> Verdict? fails E {
-  field = image.field
-  for _ in 0..sampler.options.checks {
+  spec checks = old sampler.options.checks
+
+  claim sampler.options == old sampler.options and identical(sampler.primes, old sampler.primes)
+  claim if succeeds { sampler.has_counted_since(old sampler) } except [calculation]
+  claim if succeeds { sampler.has_noted_since(old sampler, field) } except [calculation]
+  claim if succeeds { is_all_under(field.prime) } except [calculation]
+
+  claim if succeeds {
+    match result {
+      some(:confirmed(prime)) =>
+        prime == field.prime and has_always_matched(formula) and values_under(prime) == checks
+      some(:differs(place)) => has_just_differed(formula, place)
+      some(:stopped(spent)) => is_undecided(formula, checks)
+        and spent == :samples
+        and sampler.samples == sampler.options.max_samples
+      none => is_undecided(formula, checks)
+    }
+  } except [calculation]
+
+  claim before sampling.ask(asked, _) {
+    identical(asked, field) and is_undecided(formula, checks) and is_all_under(asked.prime)
+  } except [calculation]
+
+  claim before sampling.ask(_, _) {
+    old sampler.samples + calls_made() < old sampler.options.max_samples
+  } except [calculation]
+
+  claim before sampling.ask(asked, x) {
+    identical(asked, field) and (old sampler).is_fresh(asked, x)
+  } except [calculation]
+
+  image = try formula.modulo(field)
+  for matches in 0..sampler.options.checks {
+    invariant sampler.has_counted_since(old sampler) and sampler.options == old sampler.options
+    invariant sampler.has_noted_since(old sampler, field) and has_always_matched(formula)
+    invariant every prime: u64 {
+      values_under(prime) == if prime == field.prime { matches } else { 0 }
+    }
+
     match sampler.fresh_sample(field, 1, calculation) {
-      :sampled(sample) => if image.at(sample.x) != sample.ys[0] {
-        return :differs(Place { prime: field.prime, point: field.to_u64(sample.x) })
+      :sampled(sample) => {
+        (x, y) = (sample.x, sample.ys[0])
+        if image.at(x) != y {
+          proof formula.differs_as_its_image(image, x, y)
+          return :differs(Place { prime: field.prime, point: field.to_u64(x) })
+        }
+
+        proof formula.matches_as_its_image(image, x, y)
       }
       :too_many_skips => return none
       :out_of_samples => return :stopped(:samples)

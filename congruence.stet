@@ -70,6 +70,23 @@ pub proof fn quotient_of_quotients(
   inverse_of_product(v, d, c, modulus)
 }
 
+// A fraction has only one remainder.
+pub proof fn one_quotient(u: Int, v: Int, top: Int, bottom: Int, modulus: Int) {
+  require is_quotient(u, top, bottom, modulus), is_quotient(v, top, bottom, modulus)
+  claim congruent(u, v, modulus)
+}
+
+// If the remainder of a / b is zero, then no multiple of a can be divided by.
+pub proof fn no_inverse_of_zero(u: Int, a: Int, b: Int, factor: Int, modulus: Int) {
+  require is_quotient(u, a, b, modulus), congruent(u, 0, modulus), modulus > 1
+  claim not has_inverse(factor * a, modulus)
+
+  prove congruent(a, 0, modulus) by { chained(a, u * b, 0, modulus) }
+  prove every i in 0..modulus { not congruent(i * (factor * a), 1, modulus) } by {
+    prove congruent(i * factor * a, 0, modulus)
+  }
+}
+
 proof fn is_inverse(inverse: Int, n: Int, modulus: Int) {
   require 0 <= inverse < modulus, congruent(inverse * n, 1, modulus)
   claim has_inverse(n, modulus)

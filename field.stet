@@ -23,6 +23,8 @@ pub Residue is Equal {
   }
 }
 
+internal spec fn Residue.is_under(self, prime: u64) -> Bool { @prime == prime }
+
 pub fn Residue.is_zero(self) -> Bool { @scaled == 0 }
 
 fn wrong_prime() -> never {

@@ -1,8 +1,10 @@
-// Has both searches proved for any calculation, even one that fails, and not just for the demo's
-// and the benchmarks'. A port stands for it, since a proof allows for every answer that a port can
-// give.
+// Has both searches and `confirm` proved for any calculation, even one that fails, and not just for
+// the demo's and the benchmarks'. A port stands for it, since a proof allows for every answer that
+// a port can give.
 
-import ./thiele { Exhausted, Field, Incomplete, Options, Recoveries, Recovery, Residue }
+import ./thiele {
+  Differs, Exhausted, Field, Incomplete, Options, Recoveries, Recovery, Residue, Settled,
+}
 
 pub type Answer = value(Residue) | divides_by_zero | gives_up
 pub type Answers = values(List<Residue>) | divides_by_zero | gives_up
@@ -30,6 +32,19 @@ pub fn recover_all_any(count: Size, options: Options) -> Recoveries fails Incomp
     count,
     (field, x) => match Calculation.all_at(field, x) {
       :values(ys) => ys
+      :divides_by_zero => none
+      :gives_up => fail GaveUp {}
+    },
+    options,
+  )
+}
+
+pub fn confirm_any(earlier: Settled, options: Options) -> Recovery
+    fails Differs | Exhausted | GaveUp {
+  thiele.confirm(
+    earlier,
+    (field, x) => match Calculation.at(field, x) {
+      :value(y) => y
       :divides_by_zero => none
       :gives_up => fail GaveUp {}
     },

@@ -30,6 +30,11 @@ pub spec fn calls_made() -> Int { ask.calls.size }
 
 pub spec fn calls_skipped() -> Int { ask.calls.count(call => call.result is some(none)) }
 
+// This counts those that gave a value under this prime.
+pub spec fn values_under(prime: u64) -> Int {
+  ask.calls.count(call => call.result is some(some(ys)) and ys.size > 0 and ys[0].is_under(prime))
+}
+
 // And this counts the primes that it has drawn.
 pub spec fn primes_drawn() -> Int {
   Sampler.fresh_field.calls.count(call => call.result is some(some(_)))
@@ -116,6 +121,26 @@ pub fn Sampler.fresh_sample<E>(
 
   claim if succeeds and result is :sampled(sample) {
     was_just_given(field, sample) and sample.ys.size == count
+  } except [calculation]
+
+  claim if succeeds and result is :sampled(sample) {
+    every y in sample.ys { field.has(y) }
+  }
+
+  // No other call gives a value.
+  claim if succeeds {
+    every prime: u64 {
+      values_under(prime)
+        == if result is :sampled(_) and count > 0 and prime == field.prime { 1 } else { 0 }
+    }
+  } except [calculation]
+
+  claim if succeeds {
+    every ask(_, x) returned answer {
+      if answer is some(ys) {
+        result is :sampled(sample) and identical(sample, Sample { x, ys })
+      }
+    }
   } except [calculation]
 
   // No point is tried twice.

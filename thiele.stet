@@ -6,7 +6,7 @@
 pub module
 
 import ./budget
-import ./confirmation { reach_verdict }
+import ./confirmation { Place, is_above, is_borne_out, is_undecided, reach_verdict }
 import ./field as fields
 import ./formula as formulas
 import ./fraction as fractions
@@ -181,6 +181,38 @@ pub fn confirm<E>(
   calculation: fn(Field, Residue) -> Residue? fails E,
   options: Options = Options {},
 ) -> Recovery fails Differs | Exhausted | E {
+  claim if succeeds {
+    is_borne_out(:confirmed(result.check_prime), earlier, options)
+      and result.samples == calls_made()
+      and result.skipped == calls_skipped()
+  } except [calculation]
+
+  claim if succeeds {
+    identical(result.answer(), Settled { ..earlier, check_prime: result.check_prime })
+      and not is_above(result.formula, options.max_degree)
+  }
+
+  claim if fails Differs(e) {
+    is_borne_out(:differs(Place { prime: e.prime, point: e.point }), earlier, options)
+      and e.samples == calls_made()
+      and e.skipped == calls_skipped()
+  } except [calculation]
+
+  claim if fails Exhausted(e) {
+    is_borne_out(:stopped(e.budget), earlier, options)
+      and e.samples == calls_made()
+      and e.skipped == calls_skipped()
+  } except [calculation]
+
+  claim if is_above(earlier.formula, options.max_degree) { fails Exhausted { budget: :degree, .. } }
+
+  // Every sample is fresh and within the budgets, and none follows the verdict.
+  claim before sampling.ask(field, x) { is_new_point(field, x) } except [calculation]
+  claim before sampling.ask(field, _) { is_within_budgets(field, options) } except [calculation]
+  claim before sampling.ask(field, _) {
+    is_undecided(earlier.formula, options.checks) and not earlier.primes.has(field.prime)
+  } except [calculation]
+
   var sampler = Sampler.new(options)
   verdict = reach_verdict(earlier, edit sampler, (field, x) => [try calculation(field, x)])
   (samples, skipped) = (sampler.samples, sampler.skipped)

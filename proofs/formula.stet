@@ -22,6 +22,33 @@ internal proof fn Formula.matches_as_its_image(self, image: Image, x: Residue, y
   )
 }
 
+internal proof fn Formula.differs_as_its_image(self, image: Image, x: Residue, y: Residue) {
+  require @has_image(image), image.field.has(y), image.at(x) returns _
+  require not identical(image.at(x), some(y))
+  claim not @matches(image.field, x, y)
+
+  field = image.field
+  at = field.value(x)
+  (above, below) = (exact_value(@numerator, at), exact_value(@denominator, at))
+  (top, bottom) = (above.top * below.bottom, above.bottom * below.top)
+  if is_quotient(field.value(y), top, bottom, field.prime) {
+    if image.at(x) is some(z) {
+      @matches_as_its_image(image, x, z)
+      congruence.one_quotient(field.value(y), field.value(z), top, bottom, field.prime)
+      field.compares_values(y, z)
+    } else {
+      remainder_of_value(@denominator, field, image.denominator, at)
+      congruence.no_inverse_of_zero(
+        polynomial.whole_value(field, image.denominator, at),
+        below.top,
+        below.bottom,
+        above.bottom,
+        field.prime,
+      )
+    }
+  }
+}
+
 proof fn remainder_of_value(coefficients: [Fraction], field: Field, residues: [Residue], x: Int) {
   spec exact = exact_value(coefficients, x)
 
