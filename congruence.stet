@@ -81,7 +81,6 @@ pub proof fn no_inverse_of_zero(u: Int, a: Int, b: Int, factor: Int, modulus: In
   require is_quotient(u, a, b, modulus), congruent(u, 0, modulus), modulus > 1
   claim not has_inverse(factor * a, modulus)
 
-  prove congruent(a, 0, modulus) by { chained(a, u * b, 0, modulus) }
   prove every i in 0..modulus { not congruent(i * (factor * a), 1, modulus) } by {
     prove congruent(i * factor * a, 0, modulus)
   }
