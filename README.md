@@ -143,6 +143,50 @@ bench/states.stet finds the expected wait from every state of a chain, by a dens
 | 100 | 2 | 303 | 0.3 s | 68% |
 | 100 | 100 | 6,871 | 7 s | 76% |
 
+## Confirming an earlier formula
+If a cheap model gave you a formula, `confirm` tells you whether the full one gives the same, in two
+calls and with no second search. Hand it a `Settled`, which is `found.answer()` after `recover`, or
+one of the `answers` after `recover_all`. It takes a calculation of one answer, and the same
+options.
+
+```stet
+import local/thiele { Differs, Field, Residue }
+
+fn cheap(field: Field, x: Residue) -> Residue? { field.add(x, field.from_int(3)) }
+
+// (x^2 - 9) / (x - 3)
+fn full(field: Field, x: Residue) -> Residue? {
+  field.div(field.sub(field.mul(x, x), field.from_int(9)), field.sub(x, field.from_int(3)))
+}
+
+fn main() {
+  earlier = thiele.recover(cheap).answer()
+  same = thiele.confirm(earlier, full)
+  Console.print("{same.formula}, from {same.samples} samples")  // x + 3, from 2 samples
+
+  _ = thiele.confirm(earlier, (field, x) => field.add(x, field.from_int(4))) catch Differs(e) {
+    Console.print("differs under {e.prime}")  // differs under 7334978386133427217
+    return
+  }
+}
+```
+
+- **It's confirmed** once it has matched `checks` samples under one prime. You get a `Recovery`,
+  whose `formula`, `primes` and `primes_set_aside` are as you gave them. Its `check_prime`,
+  `samples` and `skipped` are this run's.
+- **It differs** at the first sample that doesn't match, and fails with `Differs`. That has the
+  `prime`, the `point` as a plain number, and the counts.
+- **Primes and points** are drawn as in a search. A prime gets no calls if it divides a
+  coefficient's denominator, or if it built the formula, as happens under the seed that found it.
+  After more than `max_skips` skips in a row, the check starts again under the next prime.
+- **The budgets** are for this run alone, and it fails with `Exhausted` if one runs out. Every prime
+  that's drawn counts, even one that gets no calls, so under the seed that found the formula, allow
+  for its `primes`. A formula above `max_degree` fails before any call.
+- A residue of another prime panics, and your calculation's failure is passed on, as in a search.
+
+A confirmation is a check by sampling too, so the advice on seeds above applies. For one wait of the
+chain of 100 states it takes 2 ms, and for the largest formula in the first table of times, 8 ms.
+
 ## What's proved
 These hold for any options and any calculation, for `recover` and for each answer of `recover_all`,
 even one that's handed over in a failure. None of them says that a formula is found.
@@ -178,10 +222,26 @@ even one that's handed over in a failure. None of them says that a formula is fo
   that panic for residues of the right prime, and that two fields with one prime are identical.
 - **A formula's ends.** Neither list ends with a zero, and the denominator ends with 1.
 
+These hold for `confirm`, with any earlier answer, any options and any calculation. None of them
+says that a run reaches a verdict before its primes run out.
+- **Confirmed.** The formula matched every value that the calculation gave in this run, under any
+  prime, and exactly `checks` of them were under the `check_prime`. The `formula`, `primes` and
+  `primes_set_aside` are those that you gave.
+- **Differs.** The last call was under that prime and at that point, and gave a value that isn't the
+  formula's. Every value before it matched.
+- **The calls.** None follows a value that didn't match, or the last match that a check needs. None
+  is under one of the `primes` that you gave, and no point is used twice under a prime. `samples`
+  and `skipped` count the calls exactly, in a result, in `Differs` and in `Exhausted`.
+- **Budgets.** The calculation is never called more than `max_samples` times, or under any prime
+  after the first `max_primes`. A failure only blames one of those if it was all spent with no
+  verdict reached. It blames `max_degree` exactly if the formula is above it, and then there's no
+  call.
+
 Otherwise the proofs are about calls that return or fail, so they don't rule out a panic or an
 endless loop. They rely on the claims of Stet's `big` and `random`. They see the calculation through
 the short function `ask` in sampler.stet. It's only tested that `ask` calls it once and passes its
-answers on, that `recover` wraps its one answer in a list as it is, and that nothing else calls it.
+answers on, that `recover` and `confirm` wrap their one answer in a list as it is, and that nothing
+else calls it.
 
 ## What's checked at run time
 If one of these fails, which would be a bug in the package, it panics and returns nothing.
@@ -201,7 +261,10 @@ If one of these fails, which would be a bug in the package, it panics and return
   the others or on its place, against a plain replay of the same calls. Also the text of
   `Incomplete`.
 - That too many skips in a row drop an unfinished fit or check, and leave a finished one standing.
-- That the search itself never mixes primes, so a calculation that keeps to the rules never gets
+- That `confirm` draws a search's primes and points, that it leaves a prime just when it should, and
+  that it passes a failure on at once, against a plain version and examples. Also the text of
+  `Differs`.
+- That the package itself never mixes primes, so a calculation that keeps to the rules never gets
   that panic. Also the panics' messages, and that each comes in the first call with that slip.
 - The fit and the search for fractions, against small cases and plain versions.
 - That `Field.new` accepts exactly the odd primes, with a composite for each of its seven witnesses.
