@@ -188,60 +188,72 @@ A confirmation is a check by sampling too, so the advice on seeds above applies.
 chain of 100 states it takes 2 ms, and for the largest formula in the first table of times, 8 ms.
 
 ## What's proved
-These hold for any options and any calculation, for `recover` and for each answer of `recover_all`,
-even one that's handed over in a failure. None of them says that a formula is found.
+The rules below hold for any options and any calculation, within these limits.
+- They say that a formula matched its samples. They don't say that it's the right one, or that a
+  formula or a verdict is reached within your budgets.
+- They don't rule out an endless loop or a panic, except where one says so.
+- They don't cover a failure of your calculation's own. If it runs a search inside it, the
+  `Exhausted` that's passed on has that search's budget and counts.
+- They rely on the claims of Stet's `big` and `random`, and on the few lines that call your
+  calculation. It's only tested that those hand it the right prime and point, call it once for each
+  sample and pass its answers on unchanged, and that nothing else calls it.
+
+A formula *matches* a sample if its exact value at that point is a fraction whose remainder is the
+calculation's answer. Nothing matches at a pole, or under a prime that divides a coefficient's
+denominator.
+
+### In a search
+These hold for `recover`, and for each answer of `recover_all`, even one that comes in a failure.
 - **The check.** A formula is returned only if it has matched the first `checks` samples under its
-  `check_prime`, which isn't among the `primes` that built it. A match means that the
-  formula's exact value at that point is a fraction whose remainder is the calculation's answer
-  in that formula's place. No point is used twice under a prime, so each of those samples is fresh.
-- **Skipped points.** Only a value that the calculation gave is fitted or checked, so a skipped
-  point never is. A prime gets no call after more than `max_skips` skips in a row.
-- **Stopping.** A fit ends only when it has reported `checks` agreements in a row. The calculation
-  is only called while some answer is in the middle of a fit or a check, and never once all are
-  settled or given up. That a fit reports an agreement when it should is only tested.
+  `check_prime`, which isn't among the `primes` that built it. No point is used twice under a prime.
+- **Skipped points** are never fitted or checked. A prime gets no call after more than `max_skips`
+  skips in a row.
+- **Stopping.** A fit is only used once it has reported `checks` agreements in a row. The
+  calculation is only called while some answer is in the middle of a fit or a check. That a fit
+  reports an agreement when it should, and so stops early, is only tested.
 - **Sharing.** Under each prime, an open answer is given just the values in its own place, in order.
   The calls go on while any answer needs them, unless there are too many skips or the samples run
   out. An answer that's settled or given up never changes, and a failure keeps it.
-- **Unlucky primes.** No prime's fit has a higher degree than the formula, and a prime whose fit has
-  a lower one isn't among the `primes`. Each coefficient is lifted from the one number, below the
-  product of those primes, that agrees with all of their fits. The fits themselves, and the lifting
-  from that number to a fraction, are only tested.
+- **Unlucky primes.** No finished fit has a higher degree than the formula, and a prime whose fit
+  has a lower one isn't among the `primes`. The coefficients come from those primes' fits and no
+  others. The fits themselves, and turning their combined remainders into fractions, are only
+  tested.
 - **Budgets.** The calculation is never called more than `max_samples` times or under more than
-  `max_primes` primes, and a formula's degrees are within `max_degree`. `samples` and `skipped`
-  count the calls exactly, in a result and in a failure. `primes`, `primes_set_aside` and the
-  `check_prime` add up to the number of primes that had been drawn when the answer was settled. A
-  failure only blames `max_samples` or `max_primes` if that was all spent.
+  `max_primes` primes, and a formula's degrees are within `max_degree`. If a failure blames
+  `max_samples` or `max_primes`, that budget was all spent. That `max_degree` is only blamed for a
+  formula above it is only tested.
+- **Counts.** `samples` and `skipped` count the calls exactly, in a result and in a failure. Each
+  prime that was drawn until an answer was settled is counted once: in `primes`, in
+  `primes_set_aside` or as the `check_prime`.
 - **A list's length** is checked on every call, and it's proved that no list of another length is
   taken as a sample.
-- **The field.** `add`, `sub`, `neg`, `mul`, `pow`, `div`, `inverse`, the conversions and
-  `Fraction.modulo` give the right remainder. The three that divide return none exactly if the
-  divisor's remainder is zero. `==` and `is_zero` go by the value, for residues of one prime.
-- **Residues of another prime.** This rule is checked on every call, and it's proved that the check
-  isn't missed: no operation of a field returns if it's given one, nor does `==` between two primes,
-  and no such answer is taken as a sample. It's also proved that the operations and `==` never give
-  that panic for residues of the right prime, and that two fields with one prime are identical.
-- **A formula's ends.** Neither list ends with a zero, and the denominator ends with 1.
 
-These hold for `confirm`, with any earlier answer, any options and any calculation. None of them
-says that a run reaches a verdict before its primes run out.
+### In a confirmation
+These hold for `confirm`, with any earlier answer.
 - **Confirmed.** The formula matched every value that the calculation gave in this run, under any
   prime, and exactly `checks` of them were under the `check_prime`. The `formula`, `primes` and
   `primes_set_aside` are those that you gave.
-- **Differs.** The last call was under that prime and at that point, and gave a value that isn't the
-  formula's. Every value before it matched.
+- **Differs.** The last call was under that prime and at that point, and gave the first value that
+  the formula didn't match. It's only tested that a prime which divides a coefficient's denominator
+  is passed over, where even an equal calculation would seem to differ.
 - **The calls.** None follows a value that didn't match, or the last match that a check needs. None
   is under one of the `primes` that you gave, and no point is used twice under a prime. `samples`
   and `skipped` count the calls exactly, in a result, in `Differs` and in `Exhausted`.
 - **Budgets.** The calculation is never called more than `max_samples` times, or under any prime
-  after the first `max_primes`. A failure only blames one of those if it was all spent with no
-  verdict reached. It blames `max_degree` exactly if the formula is above it, and then there's no
+  after the first `max_primes`. If a failure blames one of those, it was all spent with no verdict
+  reached. A failure blames `max_degree` exactly if the formula is above it, and then there's no
   call.
 
-Otherwise the proofs are about calls that return or fail, so they don't rule out a panic or an
-endless loop. They rely on the claims of Stet's `big` and `random`. They see the calculation through
-the short function `ask` in sampler.stet. It's only tested that `ask` calls it once and passes its
-answers on, that `recover` and `confirm` wrap their one answer in a list as it is, and that nothing
-else calls it.
+### Everywhere
+- **The field.** `add`, `sub`, `neg`, `mul`, `pow`, `div`, `inverse`, the conversions and
+  `Fraction.modulo` give the right remainder. The three that divide return none exactly if the
+  divisor's remainder is zero. `==` and `is_zero` go by the value, for residues of one prime. Two
+  fields with one prime are identical.
+- **Residues of another prime** are checked for on every call, and it's proved that none gets by: in
+  a field's operation, in `==`, or as a sample. The operations and `==` never give that panic for
+  residues of the right prime.
+- **A formula's ends.** Neither list of coefficients ends with a zero, and the denominator ends
+  with 1.
 
 ## What's checked at run time
 If one of these fails, which would be a bug in the package, it panics and returns nothing.
