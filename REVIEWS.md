@@ -41,3 +41,37 @@ default seed's first primes, 5211660331011640757 and 7334978386133427217.
 Two slips, each planted in a copy, left every claim proved, and only tests caught them. One gave up
 on a formula whose degree is exactly `max_degree`. The other had `confirm` report a difference from
 an equal calculation, under a prime that divides a coefficient's denominator.
+
+## 2027-01-09, at d90eae4
+**No bug found.** This review looked where the one above didn't.
+
+### What was tried
+- 73 calculations with known answers, under seeds 0 and 2^64 - 1, compared with Python's fractions
+  at three points and then confirmed under another seed. They had determinants with row swaps, some
+  of them singular, Erlang's and Legendre's recurrences up to degree 1,000, and coefficients that
+  are Fibonacci numbers or next to a power of two.
+- The 67 quickest of those in a development build, and as JavaScript, Wasm and Python libraries.
+  Formulas, counts and check primes were the same. A search in a `const` works too.
+- `Field.new` on 284,002 numbers, 200,000 cases each of the field's and the fractions' arithmetic,
+  and 50,000 searches for a constant with `checks`, `max_skips` and `max_degree` at their lowest.
+  All agreed with Python. No two of 103,045 seeds shared one of their first four primes.
+- Residues of two primes compared inside a list, tuple, record, variant, optional, Map or Frozen,
+  which panics each time. The compiler refuses a forged or edited Field, Fraction or Formula.
+- 64 searches at once in tasks, a calculation that sleeps, and a search stopped by a time limit.
+- One to four wrong values in a row, starting at each of a search's 191 calls. With the default
+  budgets the formula was always right. With no degree to spare it was right, or the search failed.
+- Degrees up to 20,000 (9 s), and a calculation that only has values under one prime in 400.
+
+### For the owner to decide
+1. **Should fractions still be sought after every prime when there are thousands of answers?** You
+   chose that before `recover_all` existed, and each open answer now pays for it separately. The
+   inverse of a 100 by 100 matrix of random 53-bit numbers, with x added to one entry, fits the
+   default budgets: 10,000 answers, 862 samples and 172 primes. It takes **362 s, of which 4 s is
+   the calculation**. With 7-bit entries it takes 5 s. Solving the same 53-bit system for just 100
+   answers takes 5.2 s, with 27% in the calculation, where README.md's table has 68% and 76%.
+   README.md only warns of such times if `max_primes` is raised. It isn't counted as a bug, since
+   it follows your rule, and a copy that sought no fractions before the 170th prime still took 51 s.
+2. **Should a search fit under the last prime that `max_primes` allows?** No prime is left to check
+   that fit, so its calls can't lead to a formula. 3^200 * x^1000 fails after 2,002 calls with
+   `max_primes: 1`, and after 3,005 with 2. Your cases for `recover_all` count such calls, and they
+   can show that a degree is too high, but rule 10 in NOTES.md could be read as ruling them out.
