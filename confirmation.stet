@@ -45,6 +45,22 @@ pub spec fn is_above(formula: Formula, max_degree: Int) -> Bool {
   formula.numerator.size - 1 > max_degree or formula.denominator.size - 1 > max_degree
 }
 
+// True if this prime didn't build the formula, and hides no part of it.
+pub spec fn may_check(field: Field, earlier: Settled) -> Bool {
+  not earlier.primes.has(field.prime) and earlier.formula.is_checkable_in(field)
+}
+
+// True if every prime so far that may check the formula has had a call.
+pub spec fn has_passed_none_over(earlier: Settled) -> Bool {
+  after Sampler.fresh_field(_) returned some(field) {
+    if may_check(field, earlier) { was_asked(field) }
+  }
+}
+
+spec fn was_asked(field: Field) -> Bool {
+  any sampling.ask(asked, _) returned _ { asked.prime == field.prime }
+}
+
 // True if the calls so far bear the verdict out.
 pub spec fn is_borne_out(verdict: Verdict, earlier: Settled, options: Options) -> Bool {
   formula = earlier.formula
@@ -52,6 +68,7 @@ pub spec fn is_borne_out(verdict: Verdict, earlier: Settled, options: Options) -
     :confirmed(prime) => has_always_matched(formula)
       and values_under(prime) == options.checks
       and not earlier.primes.has(prime)
+      and formula.is_checkable_under(prime)
     :differs(place) => has_just_differed(formula, place)
     :stopped(:samples) =>
       is_undecided(formula, options.checks) and calls_made() == options.max_samples
@@ -79,8 +96,12 @@ pub fn reach_verdict<E>(
   claim before sampling.ask(field, x) { is_new_point(field, x) } except [calculation]
   claim before sampling.ask(field, _) { is_within_budgets(field, options) } except [calculation]
   claim before sampling.ask(field, _) {
-    is_undecided(earlier.formula, options.checks) and not earlier.primes.has(field.prime)
+    is_undecided(earlier.formula, options.checks) and may_check(field, earlier)
   } except [calculation]
+
+  claim if succeeds and result is not :stopped(:samples) { has_passed_none_over(earlier) } except [
+    calculation,
+  ]
 
   formula = earlier.formula
   if max(formula.numerator.size, formula.denominator.size) - 1 > sampler.options.max_degree {
@@ -92,7 +113,7 @@ pub fn reach_verdict<E>(
     invariant sampler.primes.size == primes_drawn()
     invariant every sampling.ask(asked, _) returned _ { sampler.primes.has(asked.prime) }
     invariant every prime: u64 { sampler.primes.has(prime) or values_under(prime) == 0 }
-    invariant is_undecided(formula, options.checks)
+    invariant is_undecided(formula, options.checks) and has_passed_none_over(earlier)
 
     field = sampler.fresh_field() else return :stopped(:primes)
 
@@ -129,9 +150,20 @@ fn check_under<E>(
     }
   } except [calculation]
 
-  claim before sampling.ask(asked, _) {
-    identical(asked, field) and is_undecided(formula, checks) and is_all_under(asked.prime)
+  // The prime gets calls exactly if it can check the formula, unless the samples run out first.
+  claim if not formula.is_checkable_in(field) {
+    sampling.ask never called and succeeds and result is none
   } except [calculation]
+
+  claim if succeeds and formula.is_checkable_in(field) {
+    was_asked(field) or result is some(:stopped(:samples))
+  } except [calculation]
+
+  claim before sampling.ask(asked, _) {
+    identical(asked, field) and is_all_under(asked.prime)
+  } except [calculation]
+
+  claim before sampling.ask(_, _) { is_undecided(formula, checks) } except [calculation]
 
   claim before sampling.ask(_, _) {
     old sampler.samples + calls_made() < old sampler.options.max_samples

@@ -112,11 +112,27 @@ spec fn divides_a_denominator(prime: Int, coefficients: [Fraction]) -> Bool {
   any coefficient in coefficients { congruent(coefficient.denominator.value(), 0, prime) }
 }
 
+// True if every coefficient has a remainder, and the prime doesn't give a reduced degree, by
+// dividing the numerator's leading coefficient or by giving the two polynomials a common factor.
+internal spec fn Formula.is_checkable_in(self, field: Field) -> Bool {
+  opaque
+
+  not divides_a_denominator(field.prime, @numerator)
+    and not divides_a_denominator(field.prime, @denominator)
+    and (if @numerator.last() is some(leading) {
+      not congruent(leading.numerator.value(), 0, field.prime)
+    })
+    and passes_coprime_test(@numerator, @denominator, field)
+}
+
+// The same of a prime, since all of its fields are identical.
+internal spec fn Formula.is_checkable_under(self, prime: u64) -> Bool {
+  any field: Field { field.prime == prime and @is_checkable_in(field) }
+}
+
 // Returns none if the field's prime divides the denominator of some coefficient.
 internal fn Formula.modulo(self, field: Field) -> Image? {
-  claim (result is none)
-    == (divides_a_denominator(field.prime, @numerator)
-      or divides_a_denominator(field.prime, @denominator))
+  claim (result is not none) == @is_checkable_in(field)
   claim if result is some(image) { identical(image.field, field) and @has_image(image) }
 
   numerator = try polynomial_modulo(@numerator, field)

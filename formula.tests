@@ -71,6 +71,37 @@ test "a formula is refused exactly if a zero is also a pole" (zeros: Roots, pole
   expect (formula is none) == zeros.any(root => poles.has(root))
 }
 
+// True if the factor, which ends with 1, leaves no remainder modulo the prime. It's long division.
+fn divides(factor: [Int], coefficients: [Int], prime: Int) -> Bool {
+  var rest = copy coefficients
+  while rest.size >= factor.size {
+    (shift, multiple) = (rest.size - factor.size, rest[rest.size - 1])
+    for i, n in factor { rest[shift + i] = (rest[shift + i] - multiple * n) % prime }
+    _ = rest.pop()
+  }
+
+  rest.all(n => n % prime == 0)
+}
+
+// Every list of this many numbers from 0 to base - 1.
+fn digit_lists(size: Int, base: Int) -> List<List<Int>> {
+  List.filled_by(base.pow(size), n => List.filled_by(size, i => n / base.pow(i) % base))
+}
+
+test "a small formula has an image under 3 exactly if trying every factor shows it keeps its degrees" {
+  factors = [1, 2, 3].flat_map(degree => digit_lists(degree, 3)).map(lower => lower + [1])
+  (top_size, bottom_degree) = (each(0..=4), each(0..=3))
+  bottoms = digit_lists(bottom_degree, 3).map(lower => lower + [1])
+  for top in digit_lists(top_size, 3).map(digits => digits.map(n => n + 3)) {
+    for bottom in bottoms {
+      formula = checked(top, bottom, 1_000_003) else continue
+      is_reduced = top.last() == 3
+        or factors.any(factor => divides(factor, bottom, 3) and divides(factor, top, 3))
+      expect (formula.modulo(field_of(3)) is none) == is_reduced
+    }
+  }
+}
+
 // Horner's rule.
 fn plain_value(coefficients: [Fraction], x: Fraction) -> Fraction {
   var total = Fraction.from_int(0)

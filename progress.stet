@@ -60,6 +60,7 @@ pub type Progress {
   claim if @stage is :checking(check) {
     check.matches == @points.size < @options.checks
       and check.formula.has_image(check.image)
+      and check.formula.is_checkable_in(check.image.field)
       and matches_all(check.formula, @points, check.image.field.prime)
   }
 
@@ -73,6 +74,11 @@ pub type Progress {
       and not found.primes.has(found.check_prime)
       and @points.size == @options.checks
       and matches_all(found.formula, @points, found.check_prime)
+  }
+
+  // And that prime hid no part of it.
+  claim if @stage is :closed(:settled(found)) {
+    found.formula.is_checkable_under(found.check_prime)
   }
 
   // The other budgets aren't any one answer's.
@@ -181,6 +187,12 @@ pub fn Progress.start_prime(edit self, field: Field) {
     last Combination.candidate(combined) returned some(formula)
       and formula == check.formula
       and identical(combined, @combination)
+  }
+
+  // No prime that can check the candidate is passed over.
+  claim if (old self).is_open() { Combination.candidate called }
+  claim every Combination.candidate returned candidate {
+    (@stage is :checking(_)) == (candidate is some(formula) and formula.is_checkable_in(field))
   }
 
   if not @is_open() { return }

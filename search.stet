@@ -22,12 +22,13 @@ pub spec fn was_settled(found: Settled, position: Int, options: Options) -> Bool
 }
 
 // True if the entry counts just the primes that were drawn up to its check prime, which didn't
-// build it, and its degrees are within the budget.
+// build it and can check it, and its degrees are within the budget.
 pub spec fn is_in_order(found: Settled, options: Options) -> Bool {
   earlier = found.primes.size + found.primes_set_aside
   earlier < primes_drawn() <= options.max_primes
     and was_drawn(found.check_prime, earlier)
     and not found.primes.has(found.check_prime)
+    and found.formula.is_checkable_under(found.check_prime)
     and max(found.formula.numerator.size, found.formula.denominator.size) - 1 <= options.max_degree
 }
 

@@ -1,8 +1,11 @@
 // Replays a search's calls for each answer alone, by a plain version that has no stages.
 
+import random
 import ./combination { Combination }
 import ./continued_fraction { ContinuedFraction }
 import ./formula { Formula }
+import ./fraction { Fraction }
+import ./image { Degrees }
 import ./progress { Settled }
 
 data Call { field: Field, x: Residue, ys: List<Residue>? }
@@ -18,8 +21,30 @@ fn Replay.next(edit self) -> (Residue, Residue)? {
   }
 }
 
+// True if every coefficient has a remainder, and a fit of the formula's own values shows both of
+// its degrees.
+fn keeps_its_degrees(formula: Formula, field: Field) -> Bool {
+  coefficients = formula.numerator + formula.denominator
+  if coefficients.any(coefficient => coefficient.modulo(field) is none) { return false }
+
+  degrees = Degrees {
+    numerator: formula.numerator.size - 1,
+    denominator: formula.denominator.size - 1,
+  }
+
+  var fraction = ContinuedFraction.new(field, degrees), rng = random.new(1)
+  loop {
+    x = rng.below(1 << 62)
+    y = formula.at(Fraction.from_int(x))?.modulo(field) else continue
+    if fraction.fit(field.from_int(x), y) is :already_agreed {
+      return fraction.image().degrees() == degrees
+    }
+  }
+}
+
 fn Replay.confirms(edit self, formula: Formula, field: Field, checks: Int) -> Bool {
-  image = formula.modulo(field) else return false
+  if not keeps_its_degrees(formula, field) { return false }
+  image = formula.modulo(field) else panic("the prime can check it")
   for _ in 0..checks {
     (x, y) = @next() else return false
     if image.at(x) != y { return false }
@@ -69,7 +94,7 @@ fn alone(position: Size, rounds: [List<Call>], edit needs: [Int], options: Optio
   none
 }
 
-type Shape = zero | one | line | pole | square | long | unlucky
+type Shape = zero | one | line | pole | square | long | unlucky | hidden_term | hidden_factor
 type Count = Int where 1 <= it <= 12
 type Limit = Int where 0 <= it <= 3
 type Checks = Int where 1 <= it <= 3
@@ -81,7 +106,9 @@ type Changes = List<(Shape, Count)> where it.size <= 3
 type Scripts = List<Script> where it.size <= 5
 type Skips = List<(Count, Limit)> where it.size <= 8  // Calls with values, and then skips.
 
-fn Script.at(self, call: Size, field: Field, x: Residue, first_prime: u64) -> Residue {
+// The first two primes build a hidden shape, and the third gives it a reduced degree.
+fn Script.at(self, call: Size, field: Field, x: Residue, primes: [u64]) -> Residue {
+  (first, third) = (field.from_u64(primes[0]), field.from_u64(primes[2]))
   shapes = @early.flat_map(((shape, count)) => List.filled(count, shape))
   match (shapes.get(call) else @last) {
     :zero => field.zero
@@ -90,7 +117,9 @@ fn Script.at(self, call: Size, field: Field, x: Residue, first_prime: u64) -> Re
     :pole => field.inverse(x) else field.zero
     :square => field.mul(x, x)
     :long => field.mul(field.pow(field.from_int(3), 50), x)
-    :unlucky => field.add(field.mul(field.from_u64(first_prime), x), field.one)
+    :unlucky => field.add(field.mul(first, x), field.one)
+    :hidden_term => field.add(field.mul(third, x), field.one)
+    :hidden_factor => field.div(field.add(x, third), x) else field.zero
   }
 }
 
@@ -116,10 +145,12 @@ test "each answer ends as it would alone, and a prime has the calls that its nee
   options = Options { max_samples, max_primes, max_degree, checks, max_skips, seed }
   skipped = skips.flat_map(((kept, run)) => List.filled(kept, false) + List.filled(run, true))
 
+  var sampler = Sampler.new(Options { seed })
+  primes = List.filled_by(3, _ => sampler.fresh_field()?.prime else panic("the budget has three"))
+
   var calls = List<Call>()
   found = search(scripts.size, (field, x) => {
-    first_prime = calls.first()?.field.prime else field.prime
-    values = scripts.map(script => script.at(calls.size, field, x, first_prime))
+    values = scripts.map(script => script.at(calls.size, field, x, primes))
     ys: List<Residue>? = if skipped.get(calls.size) == true { none } else { values }
     calls.push(Call { field, x, ys })
     ys

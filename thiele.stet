@@ -6,7 +6,9 @@
 pub module
 
 import ./budget
-import ./confirmation { Place, is_above, is_borne_out, is_undecided, reach_verdict }
+import ./confirmation {
+  Place, has_passed_none_over, is_above, is_borne_out, is_undecided, may_check, reach_verdict,
+}
 import ./field as fields
 import ./formula as formulas
 import ./fraction as fractions
@@ -210,7 +212,12 @@ pub fn confirm<E>(
   claim before sampling.ask(field, x) { is_new_point(field, x) } except [calculation]
   claim before sampling.ask(field, _) { is_within_budgets(field, options) } except [calculation]
   claim before sampling.ask(field, _) {
-    is_undecided(earlier.formula, options.checks) and not earlier.primes.has(field.prime)
+    is_undecided(earlier.formula, options.checks) and may_check(field, earlier)
+  } except [calculation]
+
+  // No prime that may check the formula is passed over, while there are samples left.
+  claim if succeeds or fails Differs(_) or fails Exhausted { budget: :primes, .. } {
+    has_passed_none_over(earlier)
   } except [calculation]
 
   var sampler = Sampler.new(options)

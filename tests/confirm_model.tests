@@ -6,7 +6,14 @@ import thiele { confirm, recover }
 type Reply = agrees | disagrees | divides_by_zero
 
 // What each of the seed's primes has to do with the earlier formula.
-type Role = unrelated | checked_it | built_it | divides_a_denominator
+type Role =
+  | unrelated
+  | checked_it
+  | divides_a_lower_coefficient
+  | built_it
+  | divides_a_denominator
+  | divides_the_leading_coefficient
+  | gives_a_common_factor
 
 type Ending = confirmed | differs | stopped(Budget)
 
@@ -17,6 +24,7 @@ fn plan(primes: [u64], roles: [Role], replies: [Reply], options: Options) -> Pla
   var calls = List<u64>()
   for i, prime in primes {
     if roles[i] is :built_it | :divides_a_denominator { continue }
+    if roles[i] is :divides_the_leading_coefficient | :gives_a_common_factor { continue }
 
     var matches = 0, skips = 0
     while skips <= options.max_skips {
@@ -50,11 +58,25 @@ fn primes_of(seed: u64, count: Size) -> List<u64> {
   primes
 }
 
-// x over the product of the divisors.
-fn scaled(divisors: [u64], field: Field, x: Residue) -> Residue? {
-  var value = x
-  for divisor in divisors { value = try field.div(value, field.from_u64(divisor)) }
-  value
+// (a*x + 2*b) * (x + 1 + c) / (d * (x + 1)), where each letter is a product of the primes that
+// have one role.
+fn with_roles(primes: [u64], roles: [Role], field: Field, x: Residue) -> Residue? {
+  [a, b, c, d] = [
+    Role.divides_the_leading_coefficient,
+    Role.divides_a_lower_coefficient,
+    Role.gives_a_common_factor,
+    Role.divides_a_denominator,
+  ].map(role => product(having(role, primes, roles), field)) else panic("there are four")
+
+  below = field.add(x, field.one)
+  above = field.mul(field.add(field.mul(a, x), field.add(b, b)), field.add(below, c))
+  field.div(above, field.mul(d, below))
+}
+
+fn product(factors: [u64], field: Field) -> Residue {
+  var total = field.one
+  for factor in factors { total = field.mul(total, field.from_u64(factor)) }
+  total
 }
 
 type Limit = Int where 0 <= it <= 2
@@ -71,13 +93,11 @@ test "a confirmation makes the plain version's calls, and ends as it does" (
   seed: u64,
 ) {
   primes = primes_of(seed, roles.size)
-  (divisors, built_from, checked_by) = (
-    having(:divides_a_denominator, primes, roles),
-    having(:built_it, primes, roles),
-    having(:checked_it, primes, roles),
-  )
+  (built_from, checked_by) = (having(:built_it, primes, roles), having(:checked_it, primes, roles))
 
-  formula = recover((field, x) => scaled(divisors, field, x), Options { seed }).formula
+  // The calculation is built on this seed's primes, so it takes another to find its formula.
+  formula =
+    recover((field, x) => with_roles(primes, roles, field, x), Options { seed: ~seed }).formula
   check_prime = checked_by.first() else 101
   earlier = Settled { formula, primes: built_from, check_prime, primes_set_aside: 3 }
   replies = runs.flat_map(((kept, run)) => {
@@ -95,8 +115,8 @@ test "a confirmation makes the plain version's calls, and ends as it does" (
     reply = replies.get(calls.size) else :agrees
     calls.push((field.prime, field.to_u64(x)))
     match reply {
-      :agrees => scaled(divisors, field, x)
-      :disagrees => scaled(divisors, field, field.add(x, field.one))
+      :agrees => with_roles(primes, roles, field, x)
+      :disagrees => with_roles(primes, roles, field, field.add(x, field.one))
       :divides_by_zero => none
     }
   }, options) catch e {

@@ -6,14 +6,14 @@ import thiele { Field, Options, Residue, recover }
 import ./helpers { integers, ratio }
 
 // The primes come from their own stream, so they're the same for every calculation.
-fn first_primes(count: Size) -> List<Int> {
+fn first_primes(count: Size, seed: u64 = 0) -> List<Int> {
   var primes = List<Int>()
   _ = recover(
     (field, _) => {
       primes.push_unique(Int(field.prime))
       none
     },
-    Options { max_primes: count },
+    Options { max_primes: count, seed },
   ) catch _ {
     return primes
   }
@@ -36,7 +36,7 @@ test "a prime that reduces the degree is set aside, wherever it comes" {
   (top, bottom, expected) = case
   found = recover((field, x) => ratio(integers(top), integers(bottom), field, x))
   expect "{found.formula}" == expected
-  expect not found.primes.has(u64(p))
+  expect not found.primes.has(u64(p)) and found.check_prime != u64(p)
 
   // A long factor keeps the search going past the third prime.
   long = Integer.from_int(2).pow(300)
@@ -49,6 +49,27 @@ test "a prime that reduces the degree is set aside, wherever it comes" {
 
 fn whole(n: Integer) -> thiele.Fraction {
   thiele.Fraction.new(n, Integer.from_int(1)) else panic("1 isn't zero")
+}
+
+// Under the first two primes, w looks like the third prime, and under that one both are 0.
+test "a prime that hides a candidate's error doesn't get it returned" (error: u32, seed: u64) {
+  [p, q, r] = first_primes(3, seed) else panic("there are three")
+  w = Integer.from_int(p).mul_int(q).mul_int(error).add_int(1).mul_int(r)
+  one = Integer.from_int(1)
+  (top, bottom): (List<Integer>, List<Integer>) = each(
+    ([w], [one]),
+    ([one, w], [one]),
+    ([one, one, w], integers([2, 1])),
+    ([w.add_int(1), one], [one, one]),
+    ([one, one], [w.add_int(1), one]),
+    // These have x^2 + 1 in common under the third prime.
+    ([w] + integers([1, 0, 1]), integers([1, 0, 1])),
+  )
+
+  found = recover((field, x) => ratio(top, bottom, field, x), Options { seed })
+  expect found.formula.numerator == top.map(whole)
+    and found.formula.denominator == bottom.map(whole)
+  expect found.check_prime != u64(r)
 }
 
 test "two primes that each reduce a different polynomial are both set aside" {
