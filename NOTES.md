@@ -1,11 +1,7 @@
 # Notes
 
 ## Open questions about the spec
-- Is it right that `confirm` passes over a prime that built the formula? The ticket has it start
-  with the seed's first prime, but under the seed that found the formula, which is what the defaults
-  give, that prime usually built it. A check there would break rule 1, and would confirm x + 3
-  against x + 3 + that prime. So I kept rule 1: such a prime gets no calls, and counts against
-  `max_primes` like any other that's drawn. The ticket's cases use two seeds, so none is affected.
+None.
 
 ## Rules that must always hold
 1. I never get a formula unless it has matched fresh samples of my calculation, under a prime that
@@ -29,6 +25,8 @@
 11. An earlier formula is never confirmed if any sample of that run disagreed with it.
 12. The samples that a confirmation tells me of are the calls that it made, and none follows its
     verdict.
+13. A formula is never returned or confirmed on a check under a prime that gives it a reduced degree.
+14. No prime is passed over for that reason if the formula keeps its degrees under it.
 
 Rules 2, 4 and 9 have one limit. A calculation that's built on the seed's own primes can get a wrong
 formula, as x + p*q does for the first two, which comes back as "x". If it's built on the seed's
@@ -49,11 +47,15 @@ under one prime move the points under the next.
 - The budgets for samples and primes are for the whole search. The one that runs out is reported for
   every open answer, even one that was only waiting for the next prime. The budget for degree is for
   each answer, and the others go on.
+- A search still fits under the last prime that its budget allows, since that can show that a degree
+  is too high. Those calls count as needed in rule 10.
 - A list of the wrong length is reported before any remainder of another prime that's in it. It's
   enough that a test or a development build shows both lengths, and callers grant nothing for it.
 - A calculation that always divides by zero runs out of primes, and the failure says that every
   sample was skipped.
 - A confirmation may use the prime that last checked the formula, or one that its search set aside,
-  since neither built it.
+  unless that prime divides a coefficient's denominator or gives the formula a reduced degree.
+- A confirmation has the searches' default seed, so a second opinion takes another.
 - A formula differs at a point where it has a pole and the calculation has a value.
 - A formula above the budget for degree is reported as that, even if another budget is 0.
+- A formula's exact value needn't be quick when it has millions of bits.

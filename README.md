@@ -56,6 +56,12 @@ A formula's `numerator` and `denominator` are lists of `Fraction`s, from the con
 share no factor, and the denominator's last coefficient is 1. `formula.at(x)` is its exact value,
 and `formula.text_in("p")` writes it with another name for the parameter.
 
+A formula is never checked under a prime that gives it a *reduced degree*, since that would hide
+part of it. That's a prime that divides the numerator's leading coefficient, or gives the two
+polynomials a common factor. One that only divides a lower coefficient is fine, and so is any prime
+for the formula 0. Nor is it checked under a prime that divides a coefficient's denominator. In a
+search, a prime that can't check one formula may still help to build the next.
+
 The check is by sampling. A wrong formula can pass it, if the random 63-bit prime divides the error
 or every point is one of the error's roots. That's vanishingly unlikely unless the calculation was
 built around the seed's primes, so if you don't trust its author, pass a random seed. The same seed
@@ -177,15 +183,16 @@ fn main() {
 - **It differs** at the first sample that doesn't match, and fails with `Differs`. That has the
   `prime`, the `point` as a plain number, and the counts.
 - **Primes and points** are drawn as in a search. A prime gets no calls if it divides a
-  coefficient's denominator, or if it built the formula, as happens under the seed that found it.
-  After more than `max_skips` skips in a row, the check starts again under the next prime.
+  coefficient's denominator, if it gives the formula a reduced degree, or if it built the formula,
+  as happens under the seed that found it. After more than `max_skips` skips in a row, the check
+  starts again under the next prime.
 - **The budgets** are for this run alone, and it fails with `Exhausted` if one runs out. Every prime
   that's drawn counts, even one that gets no calls, so under the seed that found the formula, allow
   for its `primes`. A formula above `max_degree` fails before any call.
 - A residue of another prime panics, and your calculation's failure is passed on, as in a search.
 
 A confirmation is a check by sampling too, so the advice on seeds above applies. For one wait of the
-chain of 100 states it takes 2 ms, and for the largest formula in the first table of times, 8 ms.
+chain of 100 states it takes 2 ms, and for the largest formula in the first table of times, 10 ms.
 
 ## What's proved
 The rules below hold for any options and any calculation, within these limits.
@@ -202,10 +209,16 @@ A formula *matches* a sample if its exact value at that point is a fraction whos
 calculation's answer. Nothing matches at a pole, or under a prime that divides a coefficient's
 denominator.
 
+A prime *can check* a formula if it divides neither a coefficient's denominator nor the numerator's
+leading coefficient, and Euclid's algorithm finds no common factor under it. That algorithm is only
+tested, and the proofs suppose that it returns.
+
 ### In a search
 These hold for `recover`, and for each answer of `recover_all`, even one that comes in a failure.
 - **The check.** A formula is returned only if it has matched the first `checks` samples under its
-  `check_prime`, which isn't among the `primes` that built it. No point is used twice under a prime.
+  `check_prime`, which can check it and isn't among the `primes` that built it. No point is used
+  twice under a prime. If an answer has a candidate formula when a prime is drawn, it starts a check
+  exactly if that prime can check it.
 - **Skipped points** are never fitted or checked. A prime gets no call after more than `max_skips`
   skips in a row.
 - **Stopping.** A fit is only used once it has reported `checks` agreements in a row. The
@@ -231,14 +244,15 @@ These hold for `recover`, and for each answer of `recover_all`, even one that co
 ### In a confirmation
 These hold for `confirm`, with any earlier answer.
 - **Confirmed.** The formula matched every value that the calculation gave in this run, under any
-  prime, and exactly `checks` of them were under the `check_prime`. The `formula`, `primes` and
-  `primes_set_aside` are those that you gave.
+  prime, and exactly `checks` of them were under the `check_prime`, which can check it. The
+  `formula`, `primes` and `primes_set_aside` are those that you gave.
 - **Differs.** The last call was under that prime and at that point, and gave the first value that
-  the formula didn't match. It's only tested that a prime which divides a coefficient's denominator
-  is passed over, where even an equal calculation would seem to differ.
-- **The calls.** None follows a value that didn't match, or the last match that a check needs. None
-  is under one of the `primes` that you gave, and no point is used twice under a prime. `samples`
-  and `skipped` count the calls exactly, in a result, in `Differs` and in `Exhausted`.
+  the formula didn't match.
+- **The primes.** No call is under one of the `primes` that you gave, or under a prime that can't
+  check the formula. Every other prime that's drawn gets a call, unless the samples run out.
+- **The calls.** None follows a value that didn't match, or the last match that a check needs. No
+  point is used twice under a prime. `samples` and `skipped` count the calls exactly, in a result,
+  in `Differs` and in `Exhausted`.
 - **Budgets.** The calculation is never called more than `max_samples` times, or under any prime
   after the first `max_primes`. If a failure blames one of those, it was all spent with no verdict
   reached. A failure blames `max_degree` exactly if the formula is above it, and then there's no
@@ -278,6 +292,8 @@ If one of these fails, which would be a bug in the package, it panics and return
   `Differs`.
 - That the package itself never mixes primes, so a calculation that keeps to the rules never gets
   that panic. Also the panics' messages, and that each comes in the first call with that slip.
+- That Euclid's algorithm finds a common factor exactly when there is one, against trying every
+  factor of small formulas, and against formulas that are built to have one.
 - The fit and the search for fractions, against small cases and plain versions.
 - That `Field.new` accepts exactly the odd primes, with a composite for each of its seven witnesses.
 - That the seed chooses the primes and the points, that they're spread over their whole ranges, and

@@ -17,6 +17,8 @@ All of it was run from another project that imports the package.
 - README.md's three examples, the demo, both benchmarks, and a release of an importing program.
 
 ### For the owner to decide
+The owner has since settled these, and NOTES.md and README.md have the rules.
+
 These are gaps that README.md or NOTES.md allows, or times that nothing rules out. P1 and P2 are the
 default seed's first primes, 5211660331011640757 and 7334978386133427217.
 1. **Should `confirm` pass over a prime that the search set aside?** With the defaults,
@@ -63,6 +65,8 @@ an equal calculation, under a prime that divides a coefficient's denominator.
 - Degrees up to 20,000 (9 s), and a calculation that only has values under one prime in 400.
 
 ### For the owner to decide
+The owner has since settled these, and NOTES.md and README.md have the rules.
+
 1. **Should fractions still be sought after every prime when there are thousands of answers?** You
    chose that before `recover_all` existed, and each open answer now pays for it separately. The
    inverse of a 100 by 100 matrix of random 53-bit numbers, with x added to one entry, fits the

@@ -123,8 +123,8 @@ pub fn reach_verdict<E>(
   }
 }
 
-// Checks the formula under one prime. Returns none if that prime divides a coefficient's
-// denominator, or if there are too many skips in a row.
+// Checks the formula under one prime. Returns none if that prime can't check it, or if there are
+// too many skips in a row.
 fn check_under<E>(
   field: Field,
   formula: Formula,

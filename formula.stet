@@ -130,19 +130,26 @@ internal spec fn Formula.is_checkable_under(self, prime: u64) -> Bool {
   any field: Field { field.prime == prime and @is_checkable_in(field) }
 }
 
-// Returns none if the field's prime divides the denominator of some coefficient.
+// Returns none if the field's prime divides the denominator of some coefficient, or gives a reduced
+// degree. Part of the formula is then lost, and no sample could show that it's wrong.
 internal fn Formula.modulo(self, field: Field) -> Image? {
   claim (result is not none) == @is_checkable_in(field)
   claim if result is some(image) { identical(image.field, field) and @has_image(image) }
 
   numerator = try polynomial_modulo(@numerator, field)
   denominator = try polynomial_modulo(@denominator, field)
+  proof leading_remainder(@numerator, field, numerator)
+  if numerator.last() is some(leading) and leading.is_zero() { return none }
+  if polynomial.share_a_factor(field, numerator, denominator) { return none }
   Image { field, numerator, denominator }
 }
 
 fn polynomial_modulo(coefficients: [Fraction], field: Field) -> List<Residue>? {
   claim (result is none) == divides_a_denominator(field.prime, coefficients)
   claim if result is some(residues) { are_remainders(coefficients, field, residues) }
+  claim if result is some(residues) {
+    every residue in residues { field.has(residue) }
+  }
 
   var residues = List<Residue>()
   for coefficient in coefficients { residues.push(try coefficient.modulo(field)) }

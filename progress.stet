@@ -1,7 +1,8 @@
 // The search for one answer, a sample at a time.
 //
-// Under each prime, the answer first checks its candidate formula, if it has one. Unless that
-// passes, it goes on to fit a continued fraction, and then waits for the next prime.
+// Under each prime, the answer first checks its candidate formula, if it has one that the prime can
+// check. Unless that passes, it goes on to fit a continued fraction, and then waits for the next
+// prime.
 
 import ./budget { Budget, Options }
 import ./combination { Combination }

@@ -176,8 +176,8 @@ pub Differs is Shown {
 
 // Checks an answer that either search found against a calculation like `recover`'s, and fits
 // nothing. It's confirmed once it has matched `checks` samples under one prime that didn't build
-// it, and differs at the first that it doesn't match. The budgets, the counts and the check prime
-// are this run's, and the rest of the result is as it was given.
+// it and doesn't reduce its degree, and differs at the first that it doesn't match. The budgets,
+// the counts and the check prime are this run's, and the rest of the result is as it was given.
 pub fn confirm<E>(
   earlier: Settled,
   calculation: fn(Field, Residue) -> Residue? fails E,

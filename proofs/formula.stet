@@ -78,3 +78,17 @@ proof fn remainder_of_value(coefficients: [Fraction], field: Field, residues: [R
     )
   }
 }
+
+proof fn leading_remainder(coefficients: [Fraction], field: Field, residues: [Residue]) {
+  require are_remainders(coefficients, field, residues)
+  require every residue in residues { field.has(residue) }
+  claim if coefficients.last() is some(leading) and residues.last() is some(residue) {
+    residue.is_zero() == congruent(leading.numerator.value(), 0, field.prime)
+  }
+
+  if coefficients.last() is some(leading) and residues.last() is some(residue) {
+    (top, bottom) = (leading.numerator.value(), leading.denominator.value())
+    field.compares_values(residue, field.zero)
+    congruence.zero_quotient(field.value(residue), top, bottom, field.prime)
+  }
+}
