@@ -70,8 +70,24 @@ test "a calculation that always divides by zero says so" {
     max_primes: 3,
     max_skips: 4,
   }) catch e {
-    expect "{e}"
-      == "no formula was found within max_primes, after 15 samples, of which 15 divided by zero"
+    expect "{e}" == "stopped by max_primes, after 15 samples, of which 15 divided by zero"
+    return
+  }
+
+  expect false
+}
+
+test "a search still fits under its last prime, and then says what stopped it" {
+  var calls = 0
+  _ = recover(
+    (field, x) => {
+      calls += 1
+      field.mul(field.pow(field.from_int(3), 200), field.pow(x, 1000))
+    },
+    Options { max_primes: 1 },
+  ) catch e {
+    expect calls == 2002
+    expect "{e}" == "stopped by max_primes, after 2002 samples, of which 0 divided by zero"
     return
   }
 

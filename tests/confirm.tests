@@ -203,6 +203,24 @@ test "the budgets are this run's alone, and the degree of either polynomial is t
   expect calls == samples
 }
 
+// Returns the text of the failure to confirm a calculation against itself.
+fn stopped_text(calculation: fn(Field, Residue) -> Residue?, options: Options) -> Text {
+  _ = confirm(recover(calculation).answer(), calculation, options) catch Exhausted(e) {
+    return "{e}"
+  }
+
+  panic("a budget should have run out")
+}
+
+test "a confirmation that runs out of a budget says what stopped it, and gives no verdict" {
+  expect stopped_text(x_plus_3, Options { max_primes: 1 })
+    == "stopped by max_primes, after 0 samples, of which 0 divided by zero"
+  expect stopped_text(x_plus_3, Options { max_samples: 1 })
+    == "stopped by max_samples, after 1 samples, of which 0 divided by zero"
+  expect stopped_text((field, x) => field.pow(x, 50), Options { max_degree: 49 })
+    == "stopped by max_degree, after 0 samples, of which 0 divided by zero"
+}
+
 test "a formula differs where it has a pole and the calculation has a value" {
   earlier =
     found_with_seed_7((field, x) => field.inverse(field.sub(x, field.from_u64(first_point))))
