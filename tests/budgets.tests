@@ -1,5 +1,5 @@
 import big { Integer }
-import thiele { Exhausted, Field, Options, Residue, recover }
+import thiele { Exhausted, Field, Options, Residue, confirm, recover }
 import ./helpers { integers, ratio }
 
 // It takes two primes to build, and a third to check.
@@ -92,6 +92,41 @@ test "a search still fits under its last prime, and then says what stopped it" {
   }
 
   expect false
+}
+
+type Run = search | confirmation
+type Skips = List<Bool> where it.size <= 8
+type Limit = Int where 0 <= it <= 1
+
+test "whichever run a budget stops, its text gives just that budget and the run's counts" (
+  skips: Skips,
+  limit: Limit,
+  seed: u64,
+) {
+  (options, name) = each(
+    (Options { max_samples: limit, seed }, "max_samples"),
+    (Options { max_primes: limit, seed }, "max_primes"),
+    (Options { max_degree: limit, seed }, "max_degree"),
+  )
+
+  earlier = recover((field, x) => field.mul(x, x), Options { seed }).answer()
+  var calls = 0
+  _ = match each(Run.all) {
+    :search => recover((field, x) => next_square(skips, edit calls, field, x), options)
+    :confirmation =>
+      confirm(earlier, (field, x) => next_square(skips, edit calls, field, x), options)
+  } catch Exhausted(e) {
+    skipped = skips.first_items(calls).count(is_skipped => is_skipped)
+    expect "{e}" == "stopped by {name}, after {calls} samples, of which {skipped} divided by zero"
+    return
+  }
+
+  expect false
+}
+
+fn next_square(skips: [Bool], edit calls: Int, field: Field, x: Residue) -> Residue? {
+  calls += 1
+  if skips.get(calls - 1) == true { none } else { field.mul(x, x) }
 }
 
 test "the defaults are the ones that README.md gives" {
