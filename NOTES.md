@@ -25,7 +25,8 @@ None.
 11. An earlier formula is never confirmed if any sample of that run disagreed with it.
 12. The samples that a confirmation tells me of are the calls that it made, and none follows its
     verdict.
-13. A formula is never returned or confirmed on a check under a prime that gives it a reduced degree.
+13. A formula is never returned or confirmed on a check under a prime that gives it a reduced
+    degree.
 14. No prime is passed over for that reason if the formula keeps its degrees under it.
 
 Rules 2, 4 and 9 have one limit. A calculation that's built on the seed's own primes can get a wrong

@@ -69,7 +69,8 @@ gives the same calls, so a second run is only a second opinion if it has another
 
 ## Budgets
 Pass options as in `thiele.recover(calculation, thiele.Options { max_degree: 50 })`. If one of the
-first three runs out, `recover` fails with `Exhausted`, which names it and counts the samples.
+first three runs out, `recover` fails with `Exhausted`, which names it and counts the samples. Its
+text is as in "stopped by max_primes, after 15 samples, of which 3 divided by zero".
 
 | Option | Default | Meaning |
 |-|-|-|
@@ -288,8 +289,8 @@ If one of these fails, which would be a bug in the package, it panics and return
   `Incomplete`.
 - That too many skips in a row drop an unfinished fit or check, and leave a finished one standing.
 - That `confirm` draws a search's primes and points, that it leaves a prime just when it should, and
-  that it passes a failure on at once, against a plain version and examples. Also the text of
-  `Differs`.
+  that it passes a failure on at once, against a plain version and examples. Also the texts of
+  `Differs` and `Exhausted`.
 - That the package itself never mixes primes, so a calculation that keeps to the rules never gets
   that panic. Also the panics' messages, and that each comes in the first call with that slip.
 - That Euclid's algorithm finds a common factor exactly when there is one, against trying every

@@ -20,11 +20,12 @@ pub data Options {
 
 pub type Budget = samples | primes | degree
 
-// No formula was found within a budget. `skipped` counts the samples that divided by zero.
+// A budget stopped a search for one answer, or a confirmation. It's no verdict on a formula.
+// `skipped` counts the samples that divided by zero.
 pub data Exhausted { budget: Budget, samples: Size, skipped: Size }
 
 pub Exhausted is Shown {
   fn text(self) -> LogLine {
-    "no formula was found within max_{@budget.name}, after {@samples} samples, of which {@skipped} divided by zero"
+    "stopped by max_{@budget.name}, after {@samples} samples, of which {@skipped} divided by zero"
   }
 }
