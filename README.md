@@ -35,6 +35,10 @@ two return none for a division by zero. Bring constants in with `from_int`, `fro
 `from_integer` or `Fraction.modulo`. For arithmetic of your own there are `prime` and `to_u64`.
 
 - The calculation has to be the same ratio of polynomials under every prime.
+- **Remainders have no size or sign,** so don't branch on how large one is. An absolute value, a
+  maximum or a clamp can give a wrong formula instead of a failure, since the samples may all happen
+  to take one branch. An absolute value, written as -x if `to_u64(x)` is above half the prime and x
+  otherwise, gets the checked formula `x` or `-x` under 90 of the seeds 0 to 199.
 - A `Residue` belongs to the prime that it was made under, and all fields with that prime are the
   same field. If you keep constants between calls, make them again when `field.prime` changes.
 - Under another prime, a residue's first use panics, whatever its value, and even outside a search.
