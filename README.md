@@ -154,6 +154,13 @@ bench/states.stet finds the expected wait from every state of a chain, by a dens
 | 100 | 2 | 303 | 0.3 s | 68% |
 | 100 | 100 | 6,871 | 7 s | 76% |
 
+**Many long answers can take minutes, even at the default budgets.** To save samples, fractions are
+sought for each open answer after every prime. That time grows with the number of answers, times up
+to the cube of the number of primes that they need, which goes by the length of their coefficients.
+The inverse of a 100 by 100 matrix of 53-bit numbers, with x added to one entry, has 10,000 answers.
+It took 862 samples, 172 primes and 302 s, of which 3 s was the calculation. With 7-bit numbers it
+took 4 s.
+
 ## Confirming an earlier formula
 If a cheap model gave you a formula, `confirm` tells you whether the full one gives the same, in two
 calls and with no second search. Hand it a `Settled`, which is `found.answer()` after `recover`, or
