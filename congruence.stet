@@ -80,8 +80,6 @@ pub proof fn one_quotient(u: Int, v: Int, top: Int, bottom: Int, modulus: Int) {
 pub proof fn zero_quotient(u: Int, top: Int, bottom: Int, modulus: Int) {
   require is_quotient(u, top, bottom, modulus)
   claim congruent(u, 0, modulus) == congruent(top, 0, modulus)
-
-  if congruent(top, 0, modulus) { one_quotient(u, 0, top, bottom, modulus) }
 }
 
 // If the remainder of a / b is zero, then no multiple of a can be divided by.
