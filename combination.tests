@@ -1,10 +1,14 @@
 import big { Integer }
+import ./tests/helpers { field_of, largest_prime }
 
 const primes: [u64; 4] = [
-  9223372036854775783, 9223372036854775643, 9223372036854775549, 9223372036854775507,
+  largest_prime,
+  9223372036854775643,
+  9223372036854775549,
+  9223372036854775507,
 ]
 
-fn field_at(index: Int) -> Field { Field.new(primes[index]) else panic("it's prime") }
+fn field_at(index: Int) -> Field { field_of(primes[index]) }
 
 fn image_of(formula: Formula, index: Int) -> Image {
   formula.modulo(field_at(index)) else panic("no denominator is a multiple of the prime")

@@ -1,8 +1,7 @@
 import random
+import ./tests/helpers { field_of, largest_prime }
 
 const balanced = Degrees { numerator: 0, denominator: 0 }
-
-fn field_of(prime: u64) -> Field { Field.new(prime) else panic("{prime} is prime") }
 
 fn image_of(field: Field, numerator: [Int], denominator: [Int]) -> Image {
   Image {
@@ -23,7 +22,7 @@ fn fitted(take start: ContinuedFraction, target: Image) -> ContinuedFraction {
 }
 
 test "a ratio is found with as many terms as its degrees call for" {
-  field = field_of(9223372036854775783)
+  field = field_of(largest_prime)
   (target, terms) = each(
     (image_of(field, [], [1]), 1),
     (image_of(field, [7], [1]), 1),
@@ -40,7 +39,7 @@ test "a ratio is found with as many terms as its degrees call for" {
 }
 
 test "whatever degrees are expected the ratio is found, and the right ones waste no term" {
-  field = field_of(9223372036854775783)
+  field = field_of(largest_prime)
   target = image_of(field, List.filled(each(0..6), 3), List.filled(each(0..5), 0) + [1])
   if target.numerator.is_empty() and target.denominator.size > 1 { return }
 
@@ -54,7 +53,7 @@ test "whatever degrees are expected the ratio is found, and the right ones waste
 }
 
 test "a factor that the two polynomials share is canceled" {
-  field = field_of(9223372036854775783)
+  field = field_of(largest_prime)
   fraction = fitted(ContinuedFraction.new(field, balanced), image_of(field, [-2, 0, 2], [3, -6, 3]))
   two_thirds = field.div(field.from_int(2), field.from_int(3)) else panic("3 isn't zero")
   expect fraction.image().numerator == [two_thirds, two_thirds]

@@ -1,9 +1,8 @@
 import big
+import ./tests/helpers { field_of, largest_prime }
 
 // The smallest and the largest that a Field takes, and some between them.
-const primes: [u64; 5] = [3, 101, 4294967291, 2305843009213693951, 9223372036854775783]
-
-fn field_of(prime: u64) -> Field { Field.new(prime) else panic("{prime} is prime") }
+const primes: [u64; 5] = [3, 101, 4294967291, 2305843009213693951, largest_prime]
 
 fn plain_remainder(n: i128, prime: u64) -> u64 { u64((n % prime + prime) % prime) }
 

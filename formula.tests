@@ -1,10 +1,9 @@
 import big { Integer }
+import ./tests/helpers { field_of, largest_prime }
 
 fn ratio(numerator: Int, denominator: Int) -> Fraction {
   Fraction.from_ints(numerator, denominator) else panic("the denominator isn't zero")
 }
-
-fn field_of(prime: u64) -> Field { Field.new(prime) else panic("{prime} is prime") }
 
 fn checked(numerator: [Int], denominator: [Int], prime: u64 = 101) -> Formula? {
   Formula.new(numerator.map(Fraction.from_int), denominator.map(Fraction.from_int), field_of(prime))
@@ -145,7 +144,7 @@ test "a long value is found in good time, whether its point or its coefficients 
   short: List<Fraction> = [one]
   (numerator, denominator) = each((long, short), (short, long))
 
-  field = field_of(9223372036854775783)
+  field = field_of(largest_prime)
   formula = Formula.new(numerator, denominator, field) else panic("one of the two is 1")
   point = x.modulo(field) else panic("the prime is odd")
   expected = formula.modulo(field)?.at(point) else panic("it isn't a pole")

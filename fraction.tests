@@ -1,3 +1,5 @@
+import ./tests/helpers { field_of }
+
 fn shown(numerator: Int, denominator: Int) -> Text {
   "{Fraction.from_ints(numerator, denominator) else return "none"}"
 }
@@ -18,7 +20,7 @@ test "fractions are equal exactly when their values are" (a: i8, b: i8, c: i8, d
 }
 
 test "a fraction has a remainder unless the prime divides its denominator" {
-  field = Field.new(7) else panic("7 is prime")
+  field = field_of(7)
   expect Fraction.from_ints(-2, 3)?.modulo(field) == field.from_int(4)
   expect Fraction.from_ints(7, 14)?.modulo(field) == field.from_int(4)
   expect Fraction.from_ints(1, 14)?.modulo(field) is none

@@ -1,8 +1,9 @@
 import random
+import ./tests/helpers { field_of, largest_prime }
 
 test "agreements only end a fit if they come in a row" {
   (checks, early) = each((2, 1), (3, 1), (3, 2), (5, 4))
-  field = Field.new(9223372036854775783) else panic("it's prime")
+  field = field_of(largest_prime)
   var answer = Progress.new(Options { checks }), rng = random.new(1)
   answer.start_prime(field)
 

@@ -1,3 +1,5 @@
+import ./tests/helpers { field_of, first_primes, largest_prime }
+
 fn sampled_point(edit sampler: Sampler, field: Field) -> u64 {
   :sampled(sample) =
     sampler.fresh_sample(field, 1, (_, x) => [x]) else panic("it always has a value")
@@ -9,7 +11,7 @@ fn next_prime(edit sampler: Sampler) -> u64 {
 }
 
 test "no point is sampled twice, even under a prime so small that draws repeat" {
-  field = Field.new(101) else panic("101 is prime")
+  field = field_of(101)
   var sampler = Sampler.new(Options {}), points = Set<u64>()
   for _ in 0..101 { points.add(sampled_point(edit sampler, field)) }
 
@@ -24,12 +26,6 @@ test "a prime that's drawn again is passed over" {
   expect next_prime(edit sampler) != first
 }
 
-fn first_primes(seed: u64, count: Size) -> List<u64> {
-  var sampler = Sampler.new(Options { max_primes: count, seed }), primes = List<u64>()
-  for _ in 0..count { primes.push(next_prime(edit sampler)) }
-  primes
-}
-
 // The field is the same for every seed, so only the points' own stream can make them differ.
 fn first_points(seed: u64, field: Field, count: Size) -> List<u64> {
   var sampler = Sampler.new(Options { seed }), points = List<u64>()
@@ -38,14 +34,12 @@ fn first_points(seed: u64, field: Field, count: Size) -> List<u64> {
   points
 }
 
-fn largest_field() -> Field { Field.new(9223372036854775783) else panic("it's prime") }
-
 test "every bit of the seed changes the primes and the points" (seed: u64) {
-  field = largest_field()
-  var primes = Set.of(first_primes(seed, 2)), points = Set.of(first_points(seed, field, 2))
+  field = field_of(largest_prime)
+  var primes = Set.of(first_primes(2, seed)), points = Set.of(first_points(seed, field, 2))
   for bit in 0..64 {
     other = seed ^ (u64(1) << bit)
-    primes.extend(first_primes(other, 2))
+    primes.extend(first_primes(2, other))
     points.extend(first_points(other, field, 2))
   }
 
@@ -61,7 +55,7 @@ fn is_about_half(numbers: [u64], is_counted: fn(u64) -> Bool) -> Bool {
 }
 
 test "the points are spread over the whole field" (seed: u64) {
-  field = largest_field()
+  field = field_of(largest_prime)
   points = first_points(seed, field, 1024)
   for bit in 0..63 {
     expect is_about_half(points, point => (point >> bit) & 1 == 1)
@@ -69,7 +63,7 @@ test "the points are spread over the whole field" (seed: u64) {
 }
 
 test "the primes are spread over all of those with 63 bits" {
-  primes = first_primes(each(0, 1, u64.max_value()), 1024)
+  primes = first_primes(1024, each(0, 1, u64.max_value()))
   expect primes.all(prime => prime.bit_width() == 63)
   for bit in 1..62 {
     expect is_about_half(primes, prime => (prime >> bit) & 1 == 1)

@@ -7,6 +7,7 @@ import ./formula { Formula }
 import ./fraction { Fraction }
 import ./image { Degrees }
 import ./progress { Settled }
+import ./tests/helpers { first_primes }
 
 data Call { field: Field, x: Residue, ys: List<Residue>? }
 
@@ -145,9 +146,7 @@ test "each answer ends as it would alone, and a prime has the calls that its nee
   options = Options { max_samples, max_primes, max_degree, checks, max_skips, seed }
   skipped = skips.flat_map(((kept, run)) => List.filled(kept, false) + List.filled(run, true))
 
-  var sampler = Sampler.new(Options { seed })
-  primes = List.filled_by(3, _ => sampler.fresh_field()?.prime else panic("the budget has three"))
-
+  primes = first_primes(3, seed)
   var calls = List<Call>()
   found = search(scripts.size, (field, x) => {
     values = scripts.map(script => script.at(calls.size, field, x, primes))

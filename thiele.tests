@@ -1,7 +1,7 @@
 import big { Integer }
 import ./tests/helpers { integers, ratio }
 
-fn recovered(top: [Int], bottom: [Int]) -> Text {
+fn recovered(top: [i128], bottom: [i128]) -> Text {
   "{recover((field, x) => ratio(integers(top), integers(bottom), field, x)).formula}"
 }
 

@@ -1,20 +1,11 @@
 // No formula is checked under a prime that gives it a reduced degree, and other primes still check.
 
-import big { Integer }
 import thiele { Differs, Exhausted, Field, Incomplete, Options, Residue, Settled }
 import thiele { confirm, recover, recover_all }
-import ./helpers { integers, ratio }
-
-// The default seed's first primes.
-const p1 = 5211660331011640757
-const p2 = 7334978386133427217
-const p3 = 7098184557782201017
-const p4 = 7579496112593671657
-const p5 = 6450661372351763381
-const p6 = 9183598255764939899
+import ./helpers { integer, integers, p1, p2, p3, p4, p5, p6, ratio }
 
 // A calculation's two polynomials, from the constant term up.
-data Model { top: List<Int>, bottom: List<Int> = [1] }
+data Model { top: List<i128>, bottom: List<i128> = [1] }
 
 fn Model.at(self, field: Field, x: Residue) -> Residue? {
   ratio(integers(@top), integers(@bottom), field, x)
@@ -24,20 +15,19 @@ fn Model.found(self, seed: u64 = 0) -> Settled {
   recover((field, x) => @at(field, x), Options { seed }).answer()
 }
 
-fn settled_as(found: Settled) -> (Text, List<Int>, Int, Int) {
-  primes = found.primes.map(prime => Int(prime))
-  ("{found.formula}", primes, found.primes_set_aside, Int(found.check_prime))
+fn settled_as(found: Settled) -> (Text, List<u64>, Int, u64) {
+  ("{found.formula}", found.primes, found.primes_set_aside, found.check_prime)
 }
 
 // Returns the primes of the calls that confirm the formula.
-fn confirming_calls(earlier: Settled, model: Model) -> List<Int> {
-  var primes = List<Int>()
+fn confirming_calls(earlier: Settled, model: Model) -> List<u64> {
+  var primes = List<u64>()
   found = confirm(earlier, (field, x) => {
-    primes.push(Int(field.prime))
+    primes.push(field.prime)
     model.at(field, x)
   })
 
-  expect found.samples == primes.size and primes.last() == Int(found.check_prime)
+  expect found.samples == primes.size and primes.last() == found.check_prime
   primes
 }
 
@@ -45,7 +35,7 @@ test "a prime that the search set aside for hiding a term doesn't confirm the fo
   model = Model { top: [0, 1, p1] }
   earlier = model.found()
   expect settled_as(earlier) == ("{p1}*x^2 + x", [p2, p3], 1, p4)
-  expect confirm(earlier, (_, x) => x) fails Differs { prime: u64(p4), samples: 1, .. }
+  expect confirm(earlier, (_, x) => x) fails Differs { prime: p4, samples: 1, .. }
   expect confirming_calls(earlier, model) == [p4, p4]
   expect confirm(earlier, (field, x) => model.at(field, x), Options {
     max_primes: 3,
@@ -61,7 +51,7 @@ test "a confirmation makes no call under a prime that hides a term, a factor or 
 
   earlier = model.found(seed: 7)
   expect confirm(earlier, (field, x) => under_p1.at(field, x)) fails Differs {
-    prime: u64(p2),
+    prime: p2,
     point: 6543572147376098754,
     samples: 1,
     skipped: 0,
@@ -77,7 +67,7 @@ test "a prime that only divides a lower coefficient confirms a formula, and any 
 
 // The first two primes give p3 * x^2 + x, and under the third, both that and the calculation are x.
 test "a wrong candidate doesn't pass under a prime that hides its leading term" {
-  w = Integer.from_int(p1).mul_int(p2).add_int(1).mul_int(p3)
+  w = integer(p1).mul(integer(p2)).add_int(1).mul(integer(p3))
   found = recover((field, x) => ratio(integers([0, 1]) + [w], integers([1]), field, x))
   formula = "271345253110586629974668331371973713637485511561852085590*x^2 + x"
   expect settled_as(found.answer()) == (formula, [p1, p2, p4, p5], 1, p6)

@@ -2,17 +2,11 @@
 
 import thiele { Budget, Differs, Exhausted, Field, Options, Recovery, Residue, Settled }
 import thiele { confirm, recover, recover_all }
+import ./helpers { p1, p2, q1, q2, q3 }
 
-// The default seed's first primes, and its first points under p1.
-const p1: u64 = 5211660331011640757
-const p2: u64 = 7334978386133427217
+// The default seed's first points under p1.
 const first_point: u64 = 4649349130743617440
 const second_point: u64 = 2821202497538864016
-
-// Seed 7's first primes.
-const q1: u64 = 5402250900614691551
-const q2: u64 = 5205503734236886361
-const q3: u64 = 4836298046319286081
 
 fn found_with_seed_7(calculation: fn(Field, Residue) -> Residue?) -> Settled {
   recover(calculation, Options { seed: 7 }).answer()
@@ -157,7 +151,7 @@ fn over_p1(field: Field, x: Residue) -> Residue? {
 
 test "a prime that divides a coefficient's denominator gets no calls, but counts" {
   earlier = found_with_seed_7(over_p1)
-  expect "{earlier.formula}" == "(1/5211660331011640757*x) / (x + 1/5211660331011640757)"
+  expect "{earlier.formula}" == "(1/{p1}*x) / (x + 1/{p1})"
   var primes = List<u64>()
   found = confirm(earlier, (field, x) => {
     primes.push(field.prime)

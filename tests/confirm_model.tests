@@ -2,6 +2,7 @@
 
 import thiele { Budget, Differs, Exhausted, Field, Options, Recovery, Residue, Settled }
 import thiele { confirm, recover }
+import ./helpers { first_primes }
 
 type Reply = agrees | disagrees | divides_by_zero
 
@@ -44,20 +45,6 @@ fn plan(primes: [u64], roles: [Role], replies: [Reply], options: Options) -> Pla
   Plan { calls, ending: :stopped(:primes) }
 }
 
-// The first primes that a search draws.
-fn primes_of(seed: u64, count: Size) -> List<u64> {
-  var primes = List<u64>()
-  expect recover(
-    (field, _) => {
-      primes.push(field.prime)
-      none
-    },
-    Options { seed, max_primes: count, max_skips: 0 },
-  ) fails Exhausted { .. }
-
-  primes
-}
-
 // (a*x + 2*b) * (x + 1 + c) / (d * (x + 1)), where each letter is a product of the primes that
 // have one role.
 fn with_roles(primes: [u64], roles: [Role], field: Field, x: Residue) -> Residue? {
@@ -92,7 +79,7 @@ test "a confirmation makes the plain version's calls, and ends as it does" (
   max_skips: Limit,
   seed: u64,
 ) {
-  primes = primes_of(seed, roles.size)
+  primes = first_primes(roles.size, seed)
   (built_from, checked_by) = (having(:built_it, primes, roles), having(:checked_it, primes, roles))
 
   // The calculation is built on this seed's primes, so it takes another to find its formula.

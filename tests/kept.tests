@@ -4,6 +4,7 @@ import runtime
 import sim
 import tasks
 import thiele { Field, Options, Recovery, Residue, confirm, recover, recover_all }
+import ./helpers { field_of, largest_prime, p1 }
 
 const message = "a remainder from another prime was used, but constants have to be made again when the prime changes"
 
@@ -105,10 +106,8 @@ fn Use.apply(self, field: Field, given: Residue, own: Residue) -> Residue? {
   }
 }
 
-fn field_of(prime: u64) -> Field { Field.new(prime) else panic("{prime} is prime") }
-
 // The smallest and the largest, a neighbor of each, and one that has the same low half as 3.
-const primes: [u64; 5] = [3, 5, (5 << 32) + 3, 9223372036854775643, 9223372036854775783]
+const primes: [u64; 5] = [3, 5, (5 << 32) + 3, 9223372036854775643, largest_prime]
 
 // The result isn't touched, so only the use itself can panic.
 fn expect_only_own_prime(use: Use, made_under: u64, used_under: u64, a: Int, b: Int) {
@@ -274,7 +273,7 @@ test "a list of the wrong length panics in that call, whether it's for a fit or 
 test "a kept residue panics anywhere in the list, even for an answer that's no longer open" {
   // By the third prime, the last answer is settled, and the first is settled or given up.
   (place, (max_degree, earlier_calls)) = (each(0..3), each((1000, 106), (10, 26)))
-  kept = field_of(5211660331011640757).from_int(3)
+  kept = field_of(p1).from_int(3)
   ending = several(
     (field, x) => {
       long = field.pow(field.from_int(3), 200)
@@ -300,7 +299,7 @@ test "a residue that's kept from a confirmation's first prime panics in its 34th
       Calls.note(field.prime)
       kept = first else x
       first = kept
-      if field.prime == 5211660331011640757 { none } else { kept }
+      if field.prime == p1 { none } else { kept }
     })
 
     "{found.formula}"

@@ -2,12 +2,7 @@
 
 import big { Integer }
 import thiele { Field, Incomplete, Options, Outcome, Residue, Settled, recover, recover_all }
-
-// The default seed's first primes.
-const p1: u64 = 5211660331011640757
-const p2: u64 = 7334978386133427217
-const p3: u64 = 7098184557782201017
-const p4: u64 = 7579496112593671657
+import ./helpers { p1, p2, p3, p4 }
 
 fn x_plus_3(field: Field, x: Residue) -> Residue { field.add(x, field.from_int(3)) }
 

@@ -3,29 +3,13 @@
 
 import big { Integer }
 import thiele { Field, Options, Residue, recover }
-import ./helpers { integers, ratio }
-
-// The primes come from their own stream, so they're the same for every calculation.
-fn first_primes(count: Size, seed: u64 = 0) -> List<Int> {
-  var primes = List<Int>()
-  _ = recover(
-    (field, _) => {
-      primes.push_unique(Int(field.prime))
-      none
-    },
-    Options { max_primes: count, seed },
-  ) catch _ {
-    return primes
-  }
-
-  panic("a calculation with no values has no formula")
-}
+import ./helpers { first_primes, integer, integers, ratio }
 
 type Trap = leading_top | leading_bottom | common_factor | zero_top | zero_bottom
 
 test "a prime that reduces the degree is set aside, wherever it comes" {
   p = first_primes(3)[each(0..3)]
-  case: (List<Int>, List<Int>, Text) = match each(Trap.all) {
+  case: (List<i128>, List<i128>, Text) = match each(Trap.all) {
     :leading_top => ([1, 1, p], [1, 1], "({p}*x^2 + x + 1) / (x + 1)")
     :leading_bottom => ([1], [1, p], "(1/{p}) / (x + 1/{p})")
     :common_factor => ([p + 1, 1], [1, 1], "(x + {p + 1}) / (x + 1)")
@@ -36,7 +20,7 @@ test "a prime that reduces the degree is set aside, wherever it comes" {
   (top, bottom, expected) = case
   found = recover((field, x) => ratio(integers(top), integers(bottom), field, x))
   expect "{found.formula}" == expected
-  expect not found.primes.has(u64(p)) and found.check_prime != u64(p)
+  expect not found.primes.has(p) and found.check_prime != p
 
   // A long factor keeps the search going past the third prime.
   long = Integer.from_int(2).pow(300)
@@ -44,7 +28,7 @@ test "a prime that reduces the degree is set aside, wherever it comes" {
     recover((field, x) => ratio(integers(top).map(n => n.mul(long)), integers(bottom), field, x))
   expect scaled.formula.denominator == found.formula.denominator
   expect scaled.formula.numerator == found.formula.numerator.map(n => n.mul(whole(long)))
-  expect not scaled.primes.has(u64(p)) and scaled.primes_set_aside == 1
+  expect not scaled.primes.has(p) and scaled.primes_set_aside == 1
 }
 
 fn whole(n: Integer) -> thiele.Fraction {
@@ -54,7 +38,7 @@ fn whole(n: Integer) -> thiele.Fraction {
 // Under the first two primes, w looks like the third prime, and under that one both are 0.
 test "a prime that hides a candidate's error doesn't get it returned" (error: u32, seed: u64) {
   [p, q, r] = first_primes(3, seed) else panic("there are three")
-  w = Integer.from_int(p).mul_int(q).mul_int(error).add_int(1).mul_int(r)
+  w = integer(p).mul(integer(q)).mul_int(error).add_int(1).mul(integer(r))
   one = Integer.from_int(1)
   (top, bottom): (List<Integer>, List<Integer>) = each(
     ([w], [one]),
@@ -69,7 +53,7 @@ test "a prime that hides a candidate's error doesn't get it returned" (error: u3
   found = recover((field, x) => ratio(top, bottom, field, x), Options { seed })
   expect found.formula.numerator == top.map(whole)
     and found.formula.denominator == bottom.map(whole)
-  expect found.check_prime != u64(r)
+  expect found.check_prime != r
 }
 
 test "two primes that each reduce a different polynomial are both set aside" {
@@ -83,19 +67,19 @@ test "a short formula that's right for the first prime alone fails its check" {
   p = first_primes(1)[0]
   found = recover((field, x) => ratio(integers([p + 5, 1]), integers([1]), field, x))
   expect "{found.formula}" == "x + {p + 5}"
-  expect found.primes.has(u64(p)) and found.primes_set_aside == 0
+  expect found.primes.has(p) and found.primes_set_aside == 0
 }
 
 // It's x, but it can't be worked out modulo p.
-fn x_by_way_of(p: Int, field: Field, x: Residue) -> Residue? {
-  field.div(field.mul(x, field.from_int(p)), field.from_int(p))
+fn x_by_way_of(p: u64, field: Field, x: Residue) -> Residue? {
+  field.div(field.mul(x, field.from_u64(p)), field.from_u64(p))
 }
 
 test "a prime with no values doesn't count as a check" {
   primes = first_primes(3)
   found = recover((field, x) => x_by_way_of(primes[1], field, x))
   expect "{found.formula}" == "x"
-  expect found.check_prime == u64(primes[2]) and found.primes_set_aside == 1
+  expect found.check_prime == primes[2] and found.primes_set_aside == 1
 }
 
 test "one mismatch among the checks is enough to refuse a prime's word" {
@@ -104,14 +88,14 @@ test "one mismatch among the checks is enough to refuse a prime's word" {
   var calls = 0
   found = recover(
     (field, x) => {
-      if field.prime != u64(primes[1]) { return x }
+      if field.prime != primes[1] { return x }
       calls += 1
       if calls == wrong_call { field.add(x, field.one) } else { x }
     },
     Options { checks: 3 },
   )
 
-  expect "{found.formula}" == "x" and found.check_prime == u64(primes[2])
+  expect "{found.formula}" == "x" and found.check_prime == primes[2]
 }
 
 test "a prime that divides one of the candidate's denominators isn't used to check it" {
@@ -136,7 +120,7 @@ test "the degree budget holds when the first prime hides the degree" {
 // This is the limit that README.md warns of, and the defence that it gives.
 test "a calculation that's built around one seed's primes doesn't fool another seed" (seed: u64) {
   [p, q] = first_primes(2) else panic("there are two")
-  hidden = Integer.from_int(p).mul_int(q)
+  hidden = integer(p).mul(integer(q))
   found = recover((field, x) => field.add(x, field.from_integer(hidden)), Options { seed })
   expect "{found.formula}" == if seed == 0 { "x" } else { "x + {hidden}" }
 }
