@@ -1,7 +1,7 @@
 import big { Integer }
-import ./tests/helpers { field_of, largest_prime }
+import ./tests/helpers { field_of, integer, largest_prime, over }
 
-fn ratio(numerator: Int, denominator: Int) -> Fraction {
+fn fraction_of(numerator: Int, denominator: Int) -> Fraction {
   Fraction.from_ints(numerator, denominator) else panic("the denominator isn't zero")
 }
 
@@ -9,27 +9,28 @@ fn checked(numerator: [Int], denominator: [Int], prime: u64 = 101) -> Formula? {
   Formula.new(numerator.map(Fraction.from_int), denominator.map(Fraction.from_int), field_of(prime))
 }
 
-fn whole(numerator: [Int], denominator: [Int]) -> Formula {
+fn formula_of(numerator: [Int], denominator: [Int]) -> Formula {
   checked(numerator, denominator) else panic("it's reduced")
 }
 
 fn example() -> Formula {
-  numerator: List<Fraction> = [ratio(-1, 1), ratio(0, 1), ratio(3, 2)]
-  Formula.new(numerator, [ratio(5, 1), ratio(1, 1)], field_of(101)) else panic("it's reduced")
+  numerator: List<Fraction> = [fraction_of(-1, 1), fraction_of(0, 1), fraction_of(3, 2)]
+  Formula.new(numerator, [fraction_of(5, 1), fraction_of(1, 1)], field_of(101))
+    else panic("it's reduced")
 }
 
 test "a formula is written from its highest power down" {
   expect example().text_in("p") == "(3/2*p^2 - 1) / (p + 5)"
-  expect "{whole([], [1])}" == "0"
-  expect "{whole([-1], [1])}" == "-1"
-  expect "{whole([1, 1, 0, -1], [1])}" == "-x^3 + x + 1"
-  expect "{whole([1], [0, -2, 1])}" == "(1) / (x^2 - 2*x)"
+  expect "{formula_of([], [1])}" == "0"
+  expect "{formula_of([-1], [1])}" == "-1"
+  expect "{formula_of([1, 1, 0, -1], [1])}" == "-x^3 + x + 1"
+  expect "{formula_of([1], [0, -2, 1])}" == "(1) / (x^2 - 2*x)"
 }
 
 test "a formula has an exact value, except at a pole" {
-  expect example().at(ratio(1, 3)) == ratio(-5, 32)
-  expect example().at(ratio(-5, 1)) is none
-  expect whole([], [1]).at(ratio(7, 2)) == ratio(0, 1)
+  expect example().at(fraction_of(1, 3)) == fraction_of(-5, 32)
+  expect example().at(fraction_of(-5, 1)) is none
+  expect formula_of([], [1]).at(fraction_of(7, 2)) == fraction_of(0, 1)
 }
 
 test "a formula can only be made in its one form" {
@@ -48,8 +49,8 @@ test "a prime that divides a coefficient can't hide a common factor" {
   expect checked([1, 8, 7], [1, 1], 7) is none
   expect checked([2, 8, 7], [1, 1], 7) is not none
 
-  (seventh, one) = (ratio(1, 7), ratio(1, 1))
-  expect Formula.new([one, ratio(7, 1)], [seventh, one], field_of(7)) is none
+  (seventh, one) = (fraction_of(1, 7), fraction_of(1, 1))
+  expect Formula.new([one, fraction_of(7, 1)], [seventh, one], field_of(7)) is none
 }
 
 type Root = Int where -3 <= it <= 3
@@ -115,7 +116,7 @@ test "a polynomial's value agrees with the plain version" (
   top: i8,
   bottom: Divisor,
 ) {
-  (coefficients, x) = (parts.map(((n, d)) => ratio(n, d)), ratio(top, bottom))
+  (coefficients, x) = (parts.map(((n, d)) => fraction_of(n, d)), fraction_of(top, bottom))
   expect polynomial_at(coefficients, x) == plain_value(coefficients, x)
 }
 
@@ -124,14 +125,10 @@ test "a formula of the highest default degree has a value in good time" {
   one = Fraction.from_int(1)
   formula = Formula.new(List.filled(1001, one), [one], field_of(101)) else panic("it's reduced")
   (n, d) = (Integer.from_int(3).pow(190), Integer.from_int(2).pow(300))
-  x = Fraction.new(n, d) else panic("d isn't zero")
+  x = over(n, d)
 
   // This is the sum of a geometric series.
   expect formula.at(x) == Fraction.new(n.pow(1001).sub(d.pow(1001)), n.sub(d).mul(d.pow(1000)))
-}
-
-fn over(numerator: Int, denominator: Integer) -> Fraction {
-  Fraction.new(Integer.from_int(numerator), denominator) else panic("the denominator isn't zero")
 }
 
 // A test is allowed a fixed number of steps. Each case needs a small part of them, unless the work
@@ -139,8 +136,8 @@ fn over(numerator: Int, denominator: Integer) -> Fraction {
 test "a long value is found in good time, whether its point or its coefficients make it long" {
   (point_bits, denominator_bits) = each((250, 0), (0, 250), (125, 125))
   (two, one) = (Integer.from_int(2), Fraction.from_int(1))
-  x = over(-3, two.pow(point_bits))
-  long = List.filled_by(1000, k => over(1, two.pow(denominator_bits).add_int(k))) + [one]
+  x = over(integer(-3), two.pow(point_bits))
+  long = List.filled_by(1000, k => over(integer(1), two.pow(denominator_bits).add_int(k))) + [one]
   short: List<Fraction> = [one]
   (numerator, denominator) = each((long, short), (short, long))
 

@@ -1,5 +1,5 @@
 import big { Integer }
-import ./tests/helpers { integers, ratio }
+import ./tests/helpers { Stopped, integers, ratio }
 
 fn recovered(top: [i128], bottom: [i128]) -> Text {
   "{recover((field, x) => ratio(integers(top), integers(bottom), field, x)).formula}"
@@ -68,8 +68,6 @@ test "points that divide by zero are skipped, while fitting and while checking" 
   expect "{found.formula}" == "(3*x^2 + 2*x + 1) / (x^2 + 5)"
   expect found.samples == 27 and found.skipped == 18
 }
-
-data Stopped {}
 
 test "the calculation's own failure is passed on at once" {
   var calls = 0

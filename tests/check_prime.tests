@@ -2,7 +2,7 @@
 
 import thiele { Differs, Exhausted, Field, Incomplete, Options, Residue, Settled }
 import thiele { confirm, recover, recover_all }
-import ./helpers { integer, integers, p1, p2, p3, p4, p5, p6, ratio }
+import ./helpers { expect_settled, integer, integers, p1, p2, p3, p4, p5, p6, ratio }
 
 // A calculation's two polynomials, from the constant term up.
 data Model { top: List<i128>, bottom: List<i128> = [1] }
@@ -13,10 +13,6 @@ fn Model.at(self, field: Field, x: Residue) -> Residue? {
 
 fn Model.found(self, seed: u64 = 0) -> Settled {
   recover((field, x) => @at(field, x), Options { seed }).answer()
-}
-
-fn settled_as(found: Settled) -> (Text, List<u64>, Int, u64) {
-  ("{found.formula}", found.primes, found.primes_set_aside, found.check_prime)
 }
 
 // Returns the primes of the calls that confirm the formula.
@@ -34,7 +30,7 @@ fn confirming_calls(earlier: Settled, model: Model) -> List<u64> {
 test "a prime that the search set aside for hiding a term doesn't confirm the formula" {
   model = Model { top: [0, 1, p1] }
   earlier = model.found()
-  expect settled_as(earlier) == ("{p1}*x^2 + x", [p2, p3], 1, p4)
+  expect_settled(earlier, "{p1}*x^2 + x", [p2, p3], p4, 1)
   expect confirm(earlier, (_, x) => x) fails Differs { prime: p4, samples: 1, .. }
   expect confirming_calls(earlier, model) == [p4, p4]
   expect confirm(earlier, (field, x) => model.at(field, x), Options {
@@ -70,7 +66,7 @@ test "a wrong candidate doesn't pass under a prime that hides its leading term" 
   w = integer(p1).mul(integer(p2)).add_int(1).mul(integer(p3))
   found = recover((field, x) => ratio(integers([0, 1]) + [w], integers([1]), field, x))
   formula = "271345253110586629974668331371973713637485511561852085590*x^2 + x"
-  expect settled_as(found.answer()) == (formula, [p1, p2, p4, p5], 1, p6)
+  expect_settled(found.answer(), formula, [p1, p2, p4, p5], p6, 1)
 }
 
 // The third prime reduces the degree of the first two of these.
@@ -81,12 +77,9 @@ const around_p3: List<Model> = [
 ]
 
 test "a right candidate waits for a prime under which it keeps its degrees" {
-  expect around_p3.map(model => settled_as(model.found())) == [
-    ("{p3}*x^2 + x", [p1, p2], 1, p4),
-    ("(x + {p3 + 1}) / (x + 1)", [p1, p2], 1, p4),
-    ("x^2 + {p3}*x", [p1, p2], 0, p3),
-  ]
-
+  expect_settled(around_p3[0].found(), "{p3}*x^2 + x", [p1, p2], p4, 1)
+  expect_settled(around_p3[1].found(), "(x + {p3 + 1}) / (x + 1)", [p1, p2], p4, 1)
+  expect_settled(around_p3[2].found(), "x^2 + {p3}*x", [p1, p2], p3, 0)
   expect recover((field, x) => around_p3[2].at(field, x)).samples == 13
 }
 

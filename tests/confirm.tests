@@ -2,7 +2,7 @@
 
 import thiele { Budget, Differs, Exhausted, Field, Options, Recovery, Residue, Settled }
 import thiele { confirm, recover, recover_all }
-import ./helpers { p1, p2, q1, q2, q3 }
+import ./helpers { Stopped, p1, p2, q1, q2, q3, x_plus_3 }
 
 // The default seed's first points under p1.
 const first_point: u64 = 4649349130743617440
@@ -11,8 +11,6 @@ const second_point: u64 = 2821202497538864016
 fn found_with_seed_7(calculation: fn(Field, Residue) -> Residue?) -> Settled {
   recover(calculation, Options { seed: 7 }).answer()
 }
-
-fn x_plus_3(field: Field, x: Residue) -> Residue? { field.add(x, field.from_int(3)) }
 
 fn x_plus_4(field: Field, x: Residue) -> Residue? { field.add(x, field.from_int(4)) }
 
@@ -128,7 +126,7 @@ test "a prime under which the calculation keeps dividing by zero gives way to th
 }
 
 fn by_way_of_p1(field: Field, x: Residue) -> Residue? {
-  field.div(field.mul(try x_plus_3(field, x), field.from_u64(p1)), field.from_u64(p1))
+  field.div(field.mul(x_plus_3(field, x), field.from_u64(p1)), field.from_u64(p1))
 }
 
 test "a match is kept through 32 skips in a row, and the check starts again after 33" {
@@ -225,8 +223,6 @@ test "a formula differs where it has a pole and the calculation has a value" {
     skipped: 0,
   }
 }
-
-data Stopped {}
 
 test "the calculation's own failure ends a confirmation at once" {
   var calls = 0

@@ -1,8 +1,8 @@
 // A calculation that keeps changing its mind has no right formula, but the rules about calls still
 // hold. They're checked here against the calculation's own record, which no claim can see.
 
-import big { Integer, Nat }
-import thiele { Field, Fraction, Options, Recovery, Residue, recover }
+import thiele { Field, Options, Recovery, Residue, recover }
+import ./helpers { integer, whole }
 
 type Answer = skip | zero | one | line | pole | square
 type Count = Int where 1 <= it <= 4
@@ -22,11 +22,6 @@ fn Answer.at(self, field: Field, x: Residue) -> Residue? {
     :pole => field.inverse(x)
     :square => field.mul(x, x)
   }
-}
-
-fn exact(field: Field, x: Residue) -> Fraction {
-  whole = Nat.from_u64(field.to_u64(x)).to_integer()
-  Fraction.new(whole, Integer.from_int(1)) else panic("1 isn't zero")
 }
 
 fn expect_counts(calls: [Call], samples: Size, skipped: Size, options: Options) {
@@ -56,7 +51,8 @@ fn expect_checked(calls: [Call], found: Recovery, options: Options) {
   expect checks.size == options.checks and checks.last() == calls.last()
   expect not found.primes.has(found.check_prime)
   for call in checks {
-    expect found.formula.at(exact(call.field, call.x))?.modulo(call.field) == call.y
+    x = whole(integer(call.field.to_u64(call.x)))
+    expect found.formula.at(x)?.modulo(call.field) == call.y
   }
 }
 

@@ -1,7 +1,7 @@
 // What more than one file of tests needs.
 
 import big { Integer, Nat }
-import thiele { Exhausted, Field, Options, Residue, recover }
+import thiele { Exhausted, Field, Fraction, Options, Residue, Settled, recover }
 
 // The default seed's first primes.
 pub const p1: u64 = 5211660331011640757
@@ -43,6 +43,12 @@ pub fn integer(n: i128) -> Integer {
 
 pub fn integers(numbers: [i128]) -> List<Integer> { numbers.map(integer) }
 
+pub fn over(numerator: Integer, denominator: Integer) -> Fraction {
+  Fraction.new(numerator, denominator) else panic("the denominator isn't zero")
+}
+
+pub fn whole(n: Integer) -> Fraction { over(n, integer(1)) }
+
 fn polynomial(coefficients: [Integer], field: Field, x: Residue) -> Residue {
   var total = field.zero
   for power, coefficient in coefficients {
@@ -55,4 +61,20 @@ fn polynomial(coefficients: [Integer], field: Field, x: Residue) -> Residue {
 // A calculation that divides one polynomial by another, which needn't be in lowest terms.
 pub fn ratio(top: [Integer], bottom: [Integer], field: Field, x: Residue) -> Residue? {
   field.div(polynomial(top, field, x), polynomial(bottom, field, x))
+}
+
+pub fn x_plus_3(field: Field, x: Residue) -> Residue { field.add(x, field.from_int(3)) }
+
+// A calculation's own failure.
+pub data Stopped {}
+
+pub fn expect_settled(
+  found: Settled,
+  formula: Str,
+  primes: [u64],
+  check_prime: u64,
+  set_aside: Size,
+) {
+  expect "{found.formula}" == formula and found.primes == primes
+  expect found.check_prime == check_prime and found.primes_set_aside == set_aside
 }

@@ -4,7 +4,7 @@ import runtime
 import sim
 import tasks
 import thiele { Field, Options, Recovery, Residue, confirm, recover, recover_all }
-import ./helpers { field_of, largest_prime, p1 }
+import ./helpers { field_of, largest_prime, p1, x_plus_3 }
 
 const message = "a remainder from another prime was used, but constants have to be made again when the prime changes"
 
@@ -277,11 +277,7 @@ test "a kept residue panics anywhere in the list, even for an answer that's no l
   ending = several(
     (field, x) => {
       long = field.pow(field.from_int(3), 200)
-      var ys: List<Residue> = [
-        field.pow(x, 50),
-        field.mul(long, x),
-        field.add(x, field.from_int(3)),
-      ]
+      var ys: List<Residue> = [field.pow(x, 50), field.mul(long, x), x_plus_3(field, x)]
       if Set.of(Calls.all()).size >= 3 { ys[place] = kept }
       ys
     },
@@ -292,7 +288,7 @@ test "a kept residue panics anywhere in the list, even for an answer that's no l
 }
 
 test "a residue that's kept from a confirmation's first prime panics in its 34th call" {
-  earlier = recover((field, x) => field.add(x, field.from_int(3)), Options { seed: 7 }).answer()
+  earlier = recover(x_plus_3, Options { seed: 7 }).answer()
   ending = outcome(() => {
     var first: Residue? = none
     found = confirm(earlier, (field, x) => {

@@ -1,7 +1,8 @@
 // Builds each calculation from roots, so that its reduced formula is known without any fitting.
 
 import big { Integer, Nat }
-import thiele { Field, Fraction, Options, Recovery, Residue, recover }
+import thiele { Field, Options, Recovery, Residue, recover }
+import ./helpers { over, whole }
 
 // With so few values, the two polynomials often share a root, or have one twice.
 type Root = Int where -3 <= it <= 3
@@ -40,10 +41,6 @@ fn without(roots: [Root], others: [Root]) -> List<Root> {
 
 fn positive(limbs: [u64]) -> Integer { Nat.from_limbs(limbs).to_integer().add_int(1) }
 
-fn over(numerator: Integer, denominator: Integer) -> Fraction {
-  Fraction.new(numerator, denominator) else panic("the denominator is positive")
-}
-
 // Primes that are 48 bits longer than every coefficient leave no doubt about it, so the search has
 // to stop there, if not before.
 fn expect_no_prime_wasted(found: Recovery) {
@@ -75,11 +72,9 @@ test "the formula is the calculation with its common factors canceled" (
     Options { seed },
   )
 
-  one = Integer.from_int(1)
   expect found.formula.numerator
     == multiplied_out(without(zeros, poles), spacing).map(c => over(c.mul(n), d))
-  expect found.formula.denominator
-    == multiplied_out(without(poles, zeros), spacing).map(c => over(c, one))
+  expect found.formula.denominator == multiplied_out(without(poles, zeros), spacing).map(whole)
   expect found.samples == calls and not found.primes.has(found.check_prime)
   expect_no_prime_wasted(found)
 }

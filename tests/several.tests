@@ -1,15 +1,8 @@
 // One search for several answers.
 
 import big { Integer }
-import thiele { Field, Incomplete, Options, Outcome, Residue, Settled, recover, recover_all }
-import ./helpers { p1, p2, p3, p4 }
-
-fn x_plus_3(field: Field, x: Residue) -> Residue { field.add(x, field.from_int(3)) }
-
-fn expect_settled(found: Settled, formula: Str, primes: [u64], check_prime: u64, set_aside: Size) {
-  expect "{found.formula}" == formula and found.primes == primes
-  expect found.check_prime == check_prime and found.primes_set_aside == set_aside
-}
+import thiele { Field, Incomplete, Options, Outcome, Residue, recover, recover_all }
+import ./helpers { Stopped, expect_settled, p1, p2, p3, p4, x_plus_3 }
 
 // The chances of reaching 4 coins from 0 to 4, by the gambler's ruin formula.
 fn gambler(field: Field, x: Residue) -> List<Residue>? {
@@ -195,8 +188,6 @@ test "asking for no answers makes no calls, whatever the budgets" {
   found = recover_all(0, (_, _) => panic("it was called"), options)
   expect found.answers.is_empty() and found.samples == 0 and found.skipped == 0
 }
-
-data Stopped {}
 
 test "the calculation's own failure is passed on at once, even after some answers are settled" {
   failing_call = each(1, 103, 105)

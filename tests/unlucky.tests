@@ -3,7 +3,7 @@
 
 import big { Integer }
 import thiele { Field, Options, Residue, recover }
-import ./helpers { first_primes, integer, integers, ratio }
+import ./helpers { first_primes, integer, integers, ratio, whole }
 
 type Trap = leading_top | leading_bottom | common_factor | zero_top | zero_bottom
 
@@ -29,10 +29,6 @@ test "a prime that reduces the degree is set aside, wherever it comes" {
   expect scaled.formula.denominator == found.formula.denominator
   expect scaled.formula.numerator == found.formula.numerator.map(n => n.mul(whole(long)))
   expect not scaled.primes.has(p) and scaled.primes_set_aside == 1
-}
-
-fn whole(n: Integer) -> thiele.Fraction {
-  thiele.Fraction.new(n, Integer.from_int(1)) else panic("1 isn't zero")
 }
 
 // Under the first two primes, w looks like the third prime, and under that one both are 0.
