@@ -1,27 +1,10 @@
 // A residue belongs to the prime that it was made under. Under any other, its first use panics.
 
-import runtime
-import sim
-import tasks
-import thiele { Field, Options, Recovery, Residue, confirm, recover, recover_all }
+import thiele { Field, Options, Recovery, Residue, confirm, recover }
 import ./helpers { field_of, largest_prime, p1, x_plus_3 }
+import ./panic_helpers { CallLog, Calls, ending_of, ending_of_three }
 
 const message = "a remainder from another prime was used, but constants have to be made again when the prime changes"
-
-// Returns the text that the work ends with, or the message of its panic.
-fn outcome<E: Copy>(work: concurrent fn() -> Text fails E) -> Text {
-  sim.allow_panics(1)
-  tasks.isolated(work) catch _ { runtime.last_stop()?.message else "it failed" }
-}
-
-// The primes of a search's calls. Unlike a variable, this outlives a panic.
-type CallLog { primes: List<u64> = [] }
-
-fn CallLog.note(edit self, prime: u64) { @primes.push(prime) }
-
-fn CallLog.all(self) -> List<u64> { @primes }
-
-shared port Calls = CallLog { note, all }
 
 with Calls = CallLog {}
 
@@ -31,7 +14,7 @@ fn keeping(
   calculation: concurrent fn(Field, Residue, Residue) -> Residue?,
   options: Options = Options {},
 ) -> Text {
-  outcome(() => {
+  ending_of(() => {
     var first: Residue? = none
     found = recover((field, x) => {
       Calls.note(field.prime)
@@ -116,7 +99,7 @@ fn expect_only_own_prime(use: Use, made_under: u64, used_under: u64, a: Int, b: 
   if made_under == used_under {
     expect use.apply(field, given, own) == use.apply(field, field.from_int(a), own)
   } else {
-    expect outcome(() => {
+    expect ending_of(() => {
       _ = use.apply(field, given, own)
       "{use} returned"
     }) == message
@@ -156,7 +139,7 @@ test "a search stops in the first call that uses a kept residue under another pr
 // The formula x takes four samples to fit and two to check.
 test "a search stops at an answer from another prime, whichever call gives it" (n: Int) {
   stale_call = each(1..=6)
-  ending = outcome(() => {
+  ending = ending_of(() => {
     found = recover((field, x) => {
       Calls.note(field.prime)
       if Calls.all().size == stale_call { field_of(7).from_int(n) } else { x }
@@ -196,10 +179,10 @@ test "the second of two fields of 7 takes the first one's 5, and a field of 11 d
   five = first.from_int(5)
   expect second.to_u64(second.mul(five, second.from_int(2))) == 3
 
-  expect outcome(() => "{eleven.mul(five, eleven.from_int(2)).is_zero()}") == message
-  expect outcome(() => "{eleven.neg(five).is_zero()}") == message
-  expect outcome(() => "{eleven.inverse(five) is none}") == message
-  expect outcome(() => "{eleven.to_u64(five)}") == message
+  expect ending_of(() => "{eleven.mul(five, eleven.from_int(2)).is_zero()}") == message
+  expect ending_of(() => "{eleven.neg(five).is_zero()}") == message
+  expect ending_of(() => "{eleven.inverse(five) is none}") == message
+  expect ending_of(() => "{eleven.to_u64(five)}") == message
 }
 
 fn expect_x_plus_3(found: Recovery) { expect "{found.formula}" == "x + 3" and found.samples == 6 }
@@ -244,37 +227,11 @@ test "a plain number that's read out under one prime is just a whole number unde
   expect "{found.formula}" == "x + {found.primes[0] - 1}"
 }
 
-// Runs a search for three answers.
-fn several(
-  calculation: concurrent fn(Field, Residue) -> List<Residue>?,
-  options: Options = Options {},
-) -> Text {
-  outcome(() => {
-    found = recover_all(3, (field, x) => {
-      Calls.note(field.prime)
-      calculation(field, x)
-    }, options)
-
-    "{found.samples} samples"
-  })
-}
-
-test "a list of the wrong length panics in that call, whether it's for a fit or a check" {
-  (wrong_call, length) = (each(1..=6), each(0, 2, 4))
-  ending =
-    several((_, x) => List.filled(if Calls.all().size == wrong_call { length } else { 3 }, x))
-
-  // Stet prints the two numbers beside the message, and test/wrong_length.sh reads them there.
-  expect ending
-    == `the calculation returned a list of {returned} answers, but the search is for {count}`
-  expect Calls.all().size == wrong_call
-}
-
 test "a kept residue panics anywhere in the list, even for an answer that's no longer open" {
   // By the third prime, the last answer is settled, and the first is settled or given up.
   (place, (max_degree, earlier_calls)) = (each(0..3), each((1000, 106), (10, 26)))
   kept = field_of(p1).from_int(3)
-  ending = several(
+  ending = ending_of_three(
     (field, x) => {
       long = field.pow(field.from_int(3), 200)
       var ys: List<Residue> = [field.pow(x, 50), field.mul(long, x), x_plus_3(field, x)]
@@ -289,7 +246,7 @@ test "a kept residue panics anywhere in the list, even for an answer that's no l
 
 test "a residue that's kept from a confirmation's first prime panics in its 34th call" {
   earlier = recover(x_plus_3, Options { seed: 7 }).answer()
-  ending = outcome(() => {
+  ending = ending_of(() => {
     var first: Residue? = none
     found = confirm(earlier, (field, x) => {
       Calls.note(field.prime)

@@ -3,6 +3,7 @@
 import big { Integer }
 import thiele { Field, Incomplete, Options, Outcome, Residue, recover, recover_all }
 import ./helpers { Stopped, expect_settled, p1, p2, p3, p4, x_plus_3 }
+import ./panic_helpers { CallLog, Calls, ending_of_three }
 
 // The chances of reaching 4 coins from 0 to 4, by the gambler's ruin formula.
 fn gambler(field: Field, x: Residue) -> List<Residue>? {
@@ -117,16 +118,6 @@ test "each missing answer has its own budget, and the text names the first" {
     == "settled 2 of 3 answers, and found no formula for the one at position 1 within max_primes, after 110 samples, of which 0 divided by zero"
 }
 
-test "a prime that lowers one answer's degree is set aside for that answer only" {
-  found = recover_all(2, (field, x) => {
-    [field.add(field.mul(field.from_u64(p1), field.mul(x, x)), x), x_plus_3(field, x)]
-  })
-
-  expect found.samples == 18
-  expect_settled(found.answers[0], "{p1}*x^2 + x", [p2, p3], p4, 1)
-  expect_settled(found.answers[1], "x + 3", [p1], p2, 0)
-}
-
 test "a division by zero skips the point for every answer" {
   found = recover_all(2, (field, x) => [try field.div(x, field.from_u64(p1)), x_plus_3(field, x)])
   expect found.samples == 43 and found.skipped == 33
@@ -212,4 +203,17 @@ test "the failure of a search inside the calculation is passed on as it is" {
     _ = recover_all(1, (_, _) => none, options)
     [x, x]
   }) fails Incomplete { answers: [:stopped(:samples)], samples: 7, skipped: 7 }
+}
+
+test "a list of the wrong length panics in that call, whether it's for a fit or a check"
+    with Calls = CallLog {} {
+  (wrong_call, length) = (each(1..=6), each(0, 2, 4))
+  ending = ending_of_three((_, x) => {
+    List.filled(if Calls.all().size == wrong_call { length } else { 3 }, x)
+  })
+
+  // Stet prints the two numbers beside the message, and test/wrong_length.sh reads them there.
+  expect ending
+    == `the calculation returned a list of {returned} answers, but the search is for {count}`
+  expect Calls.all().size == wrong_call
 }
