@@ -1,5 +1,5 @@
 import big { Integer }
-import ./tests/helpers { Stopped, integers, ratio }
+import ./tests/helpers { Stopped, integer, integers, over, ratio }
 
 fn recovered(top: [i128], bottom: [i128]) -> Text {
   "{recover((field, x) => ratio(integers(top), integers(bottom), field, x)).formula}"
@@ -15,6 +15,16 @@ test recovered {
   [1, 2, 3], [5, -7]      => "(-3/7*x^2 - 2/7*x - 1/7) / (x - 5/7)"
   [-1, 0, 1], [1, -2, 1]  => "(x + 1) / (x - 1)"
   [2, 6, 4], [3, 9, 6]    => "2/3"
+}
+
+// The calculation is (x^2 - 9) / ((x - 3) * (1 - 2x)).
+test "a formula has a value where only a canceled factor made the calculation divide by zero" {
+  found = recover((field, x) => ratio(integers([-9, 0, 1]), integers([-3, 7, -2]), field, x))
+  expect found.samples == 7
+  expect found.formula.text_in("rate") == "(-1/2*rate - 3/2) / (rate - 1/2)"
+  expect found.formula.at(Fraction.from_int(3)) == over(integer(-6), integer(5))
+  expect found.formula.at(Fraction.from_int(-3)) == Fraction.from_int(0)
+  expect found.formula.at(over(integer(1), integer(2))) is none
 }
 
 test "sampling stops as soon as the checks agree, and every call is counted" {

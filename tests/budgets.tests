@@ -1,6 +1,7 @@
 import big { Integer }
-import thiele { Exhausted, Field, Options, Residue, confirm, recover }
-import ./helpers { integers, ratio }
+import thiele { Exhausted, Field, Incomplete, Options, Residue }
+import thiele { confirm, recover, recover_all }
+import ./helpers { expect_settled, integers, p1, p2, ratio, text_of_failure, x_plus_3 }
 
 // It takes two primes to build, and a third to check.
 fn example(field: Field, x: Residue) -> Residue? {
@@ -53,6 +54,22 @@ test "the degree budget is exact, for each of the two polynomials" {
   expect found.formula.numerator.size == top + 1 and found.formula.denominator.size == bottom + 1
 }
 
+test "a degree of at most 0 allows a constant, and neither x nor 1/x" {
+  options = Options { max_degree: 0 }
+  zero = recover((field, _) => field.zero, options)
+  other = recover((field, _) => field.div(field.from_int(-3), field.from_int(2)), options)
+  expect_settled(zero.answer(), "0", [p1], p2, 0)
+  expect_settled(other.answer(), "-3/2", [p1], p2, 0)
+  expect zero.samples == 5 and other.samples == 5
+
+  confirmed = confirm(zero.answer(), (field, _) => field.zero, options)
+  expect confirmed.check_prime == p2 and confirmed.samples == 2
+
+  text = "stopped by max_degree, after 2 samples, of which 0 divided by zero"
+  expect text_of_failure(() => recover((_, x) => x, options)) == text
+  expect text_of_failure(() => recover((field, x) => field.inverse(x), options)) == text
+}
+
 test "a calculation that isn't a ratio of polynomials runs out of degree" {
   expect recover((field, x) => field.pow(field.from_int(2), field.to_u64(x)), Options {
     max_degree: 50,
@@ -88,6 +105,35 @@ test "a search still fits under its last prime, and then says what stopped it" {
   ) catch e {
     expect calls == 2002
     expect "{e}" == "stopped by max_primes, after 2002 samples, of which 0 divided by zero"
+    return
+  }
+
+  expect false
+}
+
+fn two_answers(field: Field, x: Residue) -> List<Residue>? {
+  [x_plus_3(field, x), try field.inverse(x)]
+}
+
+test "with no samples and no primes, it's the primes that are blamed" {
+  (options, earlier) = (Options { max_samples: 0, max_primes: 0 }, recover(x_plus_3).answer())
+  text = "stopped by max_primes, after 0 samples, of which 0 divided by zero"
+  expect text_of_failure(() => recover(x_plus_3, options)) == text
+  expect text_of_failure(() => confirm(earlier, x_plus_3, options)) == text
+  expect recover_all(2, two_answers, options) fails Incomplete {
+    answers: [:stopped(:primes), :stopped(:primes)],
+    samples: 0,
+    skipped: 0,
+  }
+}
+
+test "two answers that share seven samples are both stopped by a budget of six" {
+  expect recover_all(2, two_answers).samples == 7
+  expect recover_all(2, two_answers, Options { max_samples: 7 }).samples == 7
+  _ = recover_all(2, two_answers, Options { max_samples: 6 }) catch e {
+    expect e.answers == [:stopped(:samples), :stopped(:samples)]
+    expect "{e}"
+      == "settled 0 of 2 answers, and found no formula for the one at position 0 within max_samples, after 6 samples, of which 0 divided by zero"
     return
   }
 

@@ -2,7 +2,7 @@
 
 import thiele { Budget, Differs, Exhausted, Field, Options, Recovery, Residue, Settled }
 import thiele { confirm, recover, recover_all }
-import ./helpers { Stopped, p1, p2, q1, q2, q3, x_plus_3 }
+import ./helpers { Stopped, expect_settled, p1, p2, q1, q2, q3, text_of_failure, x_plus_3 }
 
 // The default seed's first points under p1.
 const first_point: u64 = 4649349130743617440
@@ -55,6 +55,20 @@ test "a difference says where it is" {
     == "the formula differs from the calculation at 7 modulo 101, after 3 samples, of which 1 divided by zero"
 }
 
+test "a difference counts the skip that came before it" {
+  var calls = 0
+  _ = confirm(found_with_seed_7(x_plus_3), (field, x) => {
+    calls += 1
+    if calls == 1 { none } else { x_plus_4(field, x) }
+  }) catch Differs(e) {
+    expect "{e}"
+      == "the formula differs from the calculation at {second_point} modulo {p1}, after 2 samples, of which 1 divided by zero"
+    return
+  }
+
+  expect false
+}
+
 test "the primes that built a formula and those set aside are kept, and cost this run nothing" {
   earlier = found_with_seed_7(unlucky)
   expect earlier.primes == [q2, q3] and earlier.primes_set_aside == 1
@@ -90,6 +104,26 @@ test "an entry of a search for several answers can be confirmed, and another dif
     samples: 1,
     skipped: 0,
   }
+}
+
+test "a confirmation's answer can be confirmed in turn" {
+  earlier = confirm(found_with_seed_7(x_plus_3), x_plus_3).answer()
+  found = confirm(earlier, x_plus_3, Options { seed: 7 })
+  expect_settled(found.answer(), "x + 3", [q1], q2, 0)
+  expect found.samples == 2
+}
+
+test "an answer that a failed search kept can be confirmed" {
+  _ = recover_all(2, (field, x) => [field.pow(x, 50), x_plus_3(field, x)], Options {
+    max_degree: 10,
+  }) catch e {
+    [:stopped(:degree), :settled(kept)] = e.answers else panic("only the second is settled")
+    expect e.samples == 24 and kept.primes == [p1]
+    expect_confirmed(confirm(kept, x_plus_3), kept, p2, 2, 0)
+    return
+  }
+
+  expect false
 }
 
 test "under the seed that found it, the primes that built a formula get no calls, but count" {
@@ -197,11 +231,8 @@ test "the budgets are this run's alone, and the degree of either polynomial is t
 
 // Returns the text of the failure to confirm a calculation against itself.
 fn stopped_text(calculation: fn(Field, Residue) -> Residue?, options: Options) -> Text {
-  _ = confirm(recover(calculation).answer(), calculation, options) catch Exhausted(e) {
-    return "{e}"
-  }
-
-  panic("a budget should have run out")
+  earlier = recover(calculation).answer()
+  text_of_failure(() => confirm(earlier, calculation, options))
 }
 
 test "a confirmation that runs out of a budget says what stopped it, and gives no verdict" {

@@ -1,7 +1,7 @@
 // What more than one file of tests needs.
 
 import big { Integer, Nat }
-import thiele { Exhausted, Field, Fraction, Options, Residue, Settled, recover }
+import thiele { Exhausted, Field, Fraction, Options, Recovery, Residue, Settled, recover }
 
 // The default seed's first primes.
 pub const p1: u64 = 5211660331011640757
@@ -77,4 +77,9 @@ pub fn expect_settled(
 ) {
   expect "{found.formula}" == formula and found.primes == primes
   expect found.check_prime == check_prime and found.primes_set_aside == set_aside
+}
+
+pub fn text_of_failure<E: Shown>(run: fn() -> Recovery fails E) -> Text {
+  _ = run() catch e { return "{e}" }
+  panic("it should have failed")
 }
