@@ -3,9 +3,10 @@
 import ./budget { Budget, Options }
 import ./field as fields { Field, Residue }
 import ./formula { Formula }
-import ./progress { Settled }
-import ./sampler as sampling { Sampler, calls_made, primes_drawn, values_under }
-import ./search { is_new_point, is_within_budgets }
+import ./outcome { Settled }
+import ./sampler as sampling {
+  Sampler, calls_made, is_new_point, is_within_budgets, primes_drawn, values_under,
+}
 
 // A formula that's confirmed names the prime that it was checked under.
 pub type Verdict = confirmed(u64) | differs(Place) | stopped(Budget)

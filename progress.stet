@@ -4,23 +4,13 @@
 // check. Unless that passes, it goes on to fit a continued fraction, and then waits for the next
 // prime.
 
-import ./budget { Budget, Options }
+import ./budget { Options }
 import ./combination { Combination }
 import ./continued_fraction { ContinuedFraction, Fit }
 import ./field { Field, Residue }
 import ./formula { Formula }
 import ./image { Degrees, Image }
-
-// An answer whose formula has passed its check.
-pub data Settled {
-  formula: Formula,
-  primes: List<u64>,       // The primes that the formula was built from.
-  check_prime: u64,        // The prime that it was then checked under.
-  primes_set_aside: Size,  // How many of the primes before that one didn't build it.
-}
-
-// How the search for an answer ended.
-pub type Outcome = settled(Settled) | stopped(Budget)
+import ./outcome { Outcome, Settled }
 
 // The answer had the value y at x.
 pub data Point { field: Field, x: Residue, y: Residue }

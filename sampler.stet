@@ -40,6 +40,21 @@ pub spec fn primes_drawn() -> Int {
   Sampler.fresh_field.calls.count(call => call.result is some(some(_)))
 }
 
+// True if no call so far was at this point under this prime.
+pub spec fn is_new_point(field: Field, x: Residue) -> Bool {
+  every ask(asked, earlier) returned _ {
+    asked.prime != field.prime or field.value(earlier) != field.value(x)
+  }
+}
+
+// True if this is the latest field, and the budgets have room for a call under it.
+pub spec fn is_within_budgets(asked: Field, options: Options) -> Bool {
+  last Sampler.fresh_field(_) returned some(field)
+    and identical(field, asked)
+    and primes_drawn() <= options.max_primes
+    and calls_made() < options.max_samples
+}
+
 // True if the latest call of the calculation was in this field, and gave this sample.
 pub spec fn was_just_given(field: Field, sample: Sample) -> Bool {
   last ask(asked, at) returned some(ys)

@@ -2,8 +2,11 @@
 
 import ./budget { Budget, Options }
 import ./field { Field, Residue }
-import ./progress { Outcome, Point, Progress, Settled }
-import ./sampler as sampling { Sample, Sampler, calls_made, calls_skipped, primes_drawn }
+import ./outcome { Outcome, Settled }
+import ./progress { Point, Progress }
+import ./sampler as sampling {
+  Sample, Sampler, calls_made, calls_skipped, is_new_point, is_within_budgets, primes_drawn,
+}
 
 // How the search for each answer ended, and the counts of all of the calls.
 pub data Report { answers: List<Outcome>, samples: Size, skipped: Size }
@@ -46,21 +49,6 @@ pub spec fn is_justified(outcome: Outcome, position: Int, options: Options) -> B
     :stopped(:primes) => primes_drawn() == options.max_primes
     :stopped(:degree) => true
   }
-}
-
-// True if no call so far was at this point under this prime.
-pub spec fn is_new_point(field: Field, x: Residue) -> Bool {
-  every sampling.ask(asked, earlier) returned _ {
-    asked.prime != field.prime or field.value(earlier) != field.value(x)
-  }
-}
-
-// True if this is the latest field, and the budgets have room for a call under it.
-pub spec fn is_within_budgets(asked: Field, options: Options) -> Bool {
-  last Sampler.fresh_field(_) returned some(field)
-    and identical(field, asked)
-    and primes_drawn() <= options.max_primes
-    and calls_made() < options.max_samples
 }
 
 spec fn is_any_open(answers: [Progress]) -> Bool {

@@ -6,7 +6,6 @@ import ./continued_fraction { ContinuedFraction }
 import ./formula { Formula }
 import ./fraction { Fraction }
 import ./image { Degrees }
-import ./progress { Settled }
 import ./tests/helpers { first_primes }
 
 data Call { field: Field, x: Residue, ys: List<Residue>? }

@@ -12,9 +12,11 @@ import ./confirmation {
 import ./field as fields
 import ./formula as formulas
 import ./fraction as fractions
-import ./progress
-import ./sampler as sampling { Sampler, calls_made, calls_skipped, primes_drawn }
-import ./search { is_justified, is_new_point, is_within_budgets, search, was_never_done }
+import ./outcome as outcomes
+import ./sampler as sampling {
+  Sampler, calls_made, calls_skipped, is_new_point, is_within_budgets, primes_drawn,
+}
+import ./search { is_justified, search, was_never_done }
 
 pub type Field = fields.Field
 pub type Residue = fields.Residue
@@ -24,8 +26,8 @@ pub type Options = budget.Options
 pub type Positive = budget.Positive
 pub type Budget = budget.Budget
 pub type Exhausted = budget.Exhausted
-pub type Settled = progress.Settled
-pub type Outcome = progress.Outcome
+pub type Settled = outcomes.Settled
+pub type Outcome = outcomes.Outcome
 
 pub data Recovery {
   formula: Formula,
