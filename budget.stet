@@ -1,5 +1,7 @@
 // What a caller may set, and the failure when a budget runs out.
 
+import ./image { Degrees }
+
 pub type Positive = Int where it >= 1
 
 pub data Options {
@@ -16,6 +18,19 @@ pub data Options {
   max_skips: Size = 32,
   // Chooses the primes and the points. The same seed gives the same calls.
   seed: u64 = 0,
+}
+
+// The code's test of the budget for degree.
+internal fn Options.allows(self, degrees: Degrees) -> Bool {
+  claim result == not is_above(degrees, @max_degree)
+
+  max(degrees.numerator, degrees.denominator) <= @max_degree
+}
+
+// True if either polynomial has a higher degree than this. Claims use it and never `allows`, so
+// that one slip can't change both them and the code.
+pub spec fn is_above(degrees: Degrees, max_degree: Int) -> Bool {
+  degrees.numerator > max_degree or degrees.denominator > max_degree
 }
 
 pub type Budget = samples | primes | degree

@@ -1,8 +1,8 @@
 // Checks an earlier formula against a calculation, and fits nothing.
 
-import ./budget { Budget, Options }
+import ./budget { Budget, Options, is_above }
 import ./field as fields { Field, Residue }
-import ./formula { Formula }
+import ./formula { Formula, degrees_of }
 import ./outcome { Settled }
 import ./sampler as sampling {
   Sampler, calls_made, is_new_point, is_within_budgets, primes_drawn, values_under,
@@ -41,11 +41,6 @@ pub spec fn is_undecided(formula: Formula, checks: Int) -> Bool {
   has_always_matched(formula) and every prime: u64 { values_under(prime) < checks }
 }
 
-// True if either polynomial has a higher degree than this.
-pub spec fn is_above(formula: Formula, max_degree: Int) -> Bool {
-  formula.numerator.size - 1 > max_degree or formula.denominator.size - 1 > max_degree
-}
-
 // True if this prime didn't build the formula, and hides no part of it.
 pub spec fn may_check(field: Field, earlier: Settled) -> Bool {
   not earlier.primes.has(field.prime) and earlier.formula.is_checkable_in(field)
@@ -75,7 +70,7 @@ pub spec fn is_borne_out(verdict: Verdict, earlier: Settled, options: Options) -
       is_undecided(formula, options.checks) and calls_made() == options.max_samples
     :stopped(:primes) =>
       is_undecided(formula, options.checks) and primes_drawn() == options.max_primes
-    :stopped(:degree) => is_above(formula, options.max_degree) and calls_made() == 0
+    :stopped(:degree) => is_above(degrees_of(formula), options.max_degree) and calls_made() == 0
   }
 }
 
@@ -90,7 +85,7 @@ pub fn reach_verdict<E>(
   proved require sampler.samples == 0 and sampler.primes.is_empty()
   claim if succeeds { is_borne_out(result, earlier, options) } except [calculation]
   claim if succeeds { sampler.has_counted_since(old sampler) } except [calculation]
-  claim if is_above(earlier.formula, options.max_degree) {
+  claim if is_above(degrees_of(earlier.formula), options.max_degree) {
     succeeds and result is :stopped(:degree)
   }
 
@@ -105,9 +100,7 @@ pub fn reach_verdict<E>(
   ]
 
   formula = earlier.formula
-  if max(formula.numerator.size, formula.denominator.size) - 1 > sampler.options.max_degree {
-    return :stopped(:degree)
-  }
+  if not sampler.options.allows(formula.degrees()) { return :stopped(:degree) }
 
   loop {
     invariant sampler.options == options and sampler.has_counted_since(old sampler)

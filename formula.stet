@@ -62,8 +62,15 @@ fn are_coprime_modulo(numerator: [Fraction], denominator: [Fraction], field: Fie
   not polynomial.share_a_factor(field, top, bottom)
 }
 
-internal spec fn Formula.degrees(self) -> Degrees {
+internal fn Formula.degrees(self) -> Degrees {
+  claim result == degrees_of(self)
+
   Degrees { numerator: @numerator.size - 1, denominator: @denominator.size - 1 }
+}
+
+// Claims use this, so that they don't share a slip with the code.
+pub spec fn degrees_of(formula: Formula) -> Degrees {
+  Degrees { numerator: formula.numerator.size - 1, denominator: formula.denominator.size - 1 }
 }
 
 // Writes the formula with this name for its parameter, as in "(3/2*p^2 - 1) / (p + 5)".

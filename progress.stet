@@ -4,11 +4,11 @@
 // check. Unless that passes, it goes on to fit a continued fraction, and then waits for the next
 // prime.
 
-import ./budget { Options }
+import ./budget { Options, is_above }
 import ./combination { Combination }
 import ./continued_fraction { ContinuedFraction, Fit }
 import ./field { Field, Residue }
-import ./formula { Formula }
+import ./formula { Formula, degrees_of }
 import ./image { Degrees, Image }
 import ./outcome { Outcome, Settled }
 
@@ -29,7 +29,7 @@ pub type Progress {
   stage: Stage,
 }
   claim every method { @options == old @options }
-  claim max(@combination.degrees.numerator, @combination.degrees.denominator) <= @options.max_degree
+  claim not is_above(@combination.degrees, @options.max_degree)
   claim every prime in @combination.primes { @primes.has(prime) }
 
   // No prime showed a higher degree than the combination's, and none that showed a lower one is in
@@ -55,7 +55,7 @@ pub type Progress {
       and matches_all(check.formula, @points, check.image.field.prime)
   }
 
-  claim if @stage.formula() is some(formula) { formula.degrees() == @combination.degrees }
+  claim if @stage.formula() is some(formula) { degrees_of(formula) == @combination.degrees }
 
   // A formula has matched every sample that it was given under a prime that didn't build it.
   claim if @stage is :closed(:settled(found)) {
@@ -251,8 +251,7 @@ pub fn Progress.add(edit self, point: Point) {
 
       if fitting.agreements < @options.checks { return }
       image = fitting.image(@options.checks)
-      degrees = image.degrees()
-      if max(degrees.numerator, degrees.denominator) > @options.max_degree {
+      if not @options.allows(image.degrees()) {
         @stage = :closed(:stopped(:degree))
       } else {
         @combination.add(image)

@@ -1,7 +1,8 @@
 // Shares each call of a calculation among all of its answers.
 
-import ./budget { Budget, Options }
+import ./budget { Budget, Options, is_above }
 import ./field { Field, Residue }
+import ./formula { degrees_of }
 import ./outcome { Outcome, Settled }
 import ./progress { Point, Progress }
 import ./sampler as sampling {
@@ -32,7 +33,7 @@ pub spec fn is_in_order(found: Settled, options: Options) -> Bool {
     and was_drawn(found.check_prime, earlier)
     and not found.primes.has(found.check_prime)
     and found.formula.is_checkable_under(found.check_prime)
-    and max(found.formula.numerator.size, found.formula.denominator.size) - 1 <= options.max_degree
+    and not is_above(degrees_of(found.formula), options.max_degree)
 }
 
 // True if this prime was drawn after just that many others.

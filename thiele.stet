@@ -5,12 +5,12 @@
 
 pub module
 
-import ./budget
+import ./budget { is_above }
 import ./confirmation {
-  Place, has_passed_none_over, is_above, is_borne_out, is_undecided, may_check, reach_verdict,
+  Place, has_passed_none_over, is_borne_out, is_undecided, may_check, reach_verdict,
 }
 import ./field as fields
-import ./formula as formulas
+import ./formula as formulas { degrees_of }
 import ./fraction as fractions
 import ./outcome as outcomes
 import ./sampler as sampling {
@@ -76,9 +76,7 @@ pub fn recover<E>(
     result.primes.size + result.primes_set_aside + 1 <= options.max_primes
   }
 
-  claim if succeeds {
-    max(result.formula.numerator.size, result.formula.denominator.size) - 1 <= options.max_degree
-  }
+  claim if succeeds { not is_above(degrees_of(result.formula), options.max_degree) }
 
   claim if fails Exhausted(e) {
     e.samples == calls_made()
@@ -193,7 +191,7 @@ pub fn confirm<E>(
 
   claim if succeeds {
     identical(result.answer(), Settled { ..earlier, check_prime: result.check_prime })
-      and not is_above(result.formula, options.max_degree)
+      and not is_above(degrees_of(result.formula), options.max_degree)
   }
 
   claim if fails Differs(e) {
@@ -208,7 +206,9 @@ pub fn confirm<E>(
       and e.skipped == calls_skipped()
   } except [calculation]
 
-  claim if is_above(earlier.formula, options.max_degree) { fails Exhausted { budget: :degree, .. } }
+  claim if is_above(degrees_of(earlier.formula), options.max_degree) {
+    fails Exhausted { budget: :degree, .. }
+  }
 
   // Every sample is fresh and within the budgets, and none follows the verdict.
   claim before sampling.ask(field, x) { is_new_point(field, x) } except [calculation]
