@@ -29,6 +29,8 @@ pub type Exhausted = budget.Exhausted
 pub type Settled = outcomes.Settled
 pub type Outcome = outcomes.Outcome
 
+// A Settled with the counts of its run. Users read its fields directly, so it repeats them, and
+// `answer` and `with_counts` are the only code that copies them.
 pub data Recovery {
   formula: Formula,
   samples: Size,      // How many times the calculation was called.
@@ -48,6 +50,15 @@ pub fn Recovery.answer(self) -> Settled {
   }
 }
 
+fn with_counts(take found: Settled, samples: Size, skipped: Size) -> Recovery {
+  claim identical(result.answer(), found)
+    and result.samples == samples
+    and result.skipped == skipped
+
+  Settled { formula, primes, check_prime, primes_set_aside } = take found
+  Recovery { formula, samples, skipped, primes, check_prime, primes_set_aside }
+}
+
 // Returns the formula that the calculation works out. The calculation is given a field and a value
 // of the parameter, and returns its answer in that field, or none if it has to divide by zero. It
 // has to be the same ratio of polynomials in every field. If it uses or returns a Residue from
@@ -56,6 +67,8 @@ pub fn recover<E>(
   calculation: fn(Field, Residue) -> Residue? fails E,
   options: Options = Options {},
 ) -> Recovery fails Exhausted | E {
+  // The formula passed its check under a prime that didn't build it, and its degrees are within the
+  // budget.
   claim if succeeds { is_justified(:settled(result.answer()), 0, options) } except [calculation]
 
   // Every sample is fresh and within the budgets, and the calls stop once a check has passed.
@@ -70,13 +83,12 @@ pub fn recover<E>(
       and result.skipped == calls_skipped()
   } except [calculation]
 
-  claim if succeeds { not result.primes.has(result.check_prime) }
+  // These two follow from the claims above, but only by way of the calls. They're here in terms of
+  // the result alone, which saves an importer's proof a long search.
   claim if succeeds { result.samples <= options.max_samples }
   claim if succeeds {
     result.primes.size + result.primes_set_aside + 1 <= options.max_primes
   }
-
-  claim if succeeds { not is_above(degrees_of(result.formula), options.max_degree) }
 
   claim if fails Exhausted(e) {
     e.samples == calls_made()
@@ -88,14 +100,7 @@ pub fn recover<E>(
   (samples, skipped) = (report.samples, report.skipped)
   match report.answers[0] {
     :stopped(spent) => fail Exhausted { budget: spent, samples, skipped }
-    :settled(found) => Recovery {
-      formula: found.formula,
-      samples,
-      skipped,
-      primes: found.primes,
-      check_prime: found.check_prime,
-      primes_set_aside: found.primes_set_aside,
-    }
+    :settled(found) => with_counts(found, samples, skipped)
   }
 }
 
@@ -228,13 +233,6 @@ pub fn confirm<E>(
   match verdict {
     :stopped(spent) => fail Exhausted { budget: spent, samples, skipped }
     :differs(place) => fail Differs { prime: place.prime, point: place.point, samples, skipped }
-    :confirmed(check_prime) => Recovery {
-      formula: earlier.formula,
-      samples,
-      skipped,
-      primes: earlier.primes,
-      check_prime,
-      primes_set_aside: earlier.primes_set_aside,
-    }
+    :confirmed(check_prime) => with_counts(Settled { ..earlier, check_prime }, samples, skipped)
   }
 }
