@@ -17,9 +17,6 @@ pub data Point { field: Field, x: Residue, y: Residue }
 
 type Stage = waiting | checking(Check) | fitting(Fitting) | closed(Outcome)
 
-// A candidate, its image under the latest prime, and how many samples that has matched.
-data Check { formula: Formula, image: Image, matches: Size }
-
 pub type Progress {
   pub readonly options: Options,
   pub readonly primes: List<u64>,  // Every prime that was drawn while the answer was open.
@@ -225,40 +222,47 @@ pub fn Progress.add(edit self, point: Point) {
   if @needs_sample() { @points = proof_only(@points + [point]) }
   match edit @stage {
     :waiting | :closed(_) => {}
-    :checking(check) => {
-      if check.image.at(point.x) != point.y {
-        // A prime that didn't confirm this candidate can still help to build the next.
-        @stage = :fitting(Fitting.new(point.field, @combination.degrees))
-        return
-      }
-
-      proof check.formula.matches_as_its_image(check.image, point.x, point.y)
-      check.matches += 1
-      if check.matches < @options.checks { return }
-      @stage = :closed(:settled(Settled {
-        formula: check.formula,
-        primes: @combination.primes,
-        check_prime: point.field.prime,
-        primes_set_aside: @primes.size - @combination.primes.size - 1,
-      }))
+    :checking(check) => match check.advance(point, @options.checks) {
+      :unfinished => {}
+      // A prime that didn't confirm this candidate can still help to build the next.
+      :failed => @stage = :fitting(Fitting.new(point.field, @combination.degrees))
+      :passed => @stage = :closed(:settled(check.settled(@combination.primes, @primes.size)))
     }
-    :fitting(fitting) => {
-      fitting.add(point.x, point.y)
-      if fitting.fraction.is_too_long_for(@options.max_degree) {
-        @stage = :closed(:stopped(:degree))
-        return
-      }
-
-      if fitting.agreements < @options.checks { return }
-      image = fitting.image(@options.checks)
-      if not @options.allows(image.degrees()) {
-        @stage = :closed(:stopped(:degree))
-      } else {
+    :fitting(fitting) => match fitting.advance(point, @options) {
+      :unfinished => {}
+      :above_budget => @stage = :closed(:stopped(:degree))
+      :finished(image) => {
         @combination.add(image)
         @fits = proof_only(@fits + [image])
         @stage = :waiting
       }
     }
+  }
+}
+
+// A candidate, its image under the latest prime, and how many samples that has matched.
+data Check { formula: Formula, image: Image, matches: Size }
+
+type CheckStatus = unfinished | failed | passed
+
+// Compares the candidate with one more sample. It fails at the first that it doesn't match.
+fn Check.advance(edit self, point: Point, checks: Int) -> CheckStatus {
+  proved require @formula.has_image(@image)
+
+  if @image.at(point.x) != point.y { return :failed }
+
+  proof @formula.matches_as_its_image(@image, point.x, point.y)
+  @matches += 1
+  if @matches < checks { :unfinished } else { :passed }
+}
+
+// The result of a check that has passed. The count of the primes that were drawn includes its own.
+fn Check.settled(self, built_from: [u64], drawn: Size) -> Settled {
+  Settled {
+    formula: @formula,
+    primes: built_from,
+    check_prime: @image.field.prime,
+    primes_set_aside: drawn - built_from.size - 1,
   }
 }
 
@@ -279,6 +283,22 @@ fn Fitting.new(field: Field, expected: Degrees) -> Fitting {
     agreements: 0,
     verdicts: proof_only([]),
   }
+}
+
+type FittingStatus = unfinished | above_budget | finished(Image)
+
+// Fits one more sample. The budget for degree takes two tests, since a continued fraction only
+// shows its degrees once it's multiplied out, which is too slow to do for every sample.
+fn Fitting.advance(edit self, point: Point, options: Options) -> FittingStatus {
+  @add(point.x, point.y)
+
+  // The number of terms gives a rough test, which stops a fit that might otherwise never end.
+  if @fraction.is_too_long_for(options.max_degree) { return :above_budget }
+  if @agreements < options.checks { return :unfinished }
+
+  // A fit that was short enough can still be above the budget, so it gets the exact test too.
+  image = @image(options.checks)
+  if options.allows(image.degrees()) { :finished(image) } else { :above_budget }
 }
 
 fn Fitting.add(edit self, x: Residue, y: Residue) {
