@@ -153,7 +153,10 @@ pub fn search<E>(
     if sampler.fresh_field() is some(field) {
       start_prime(field, edit answers)
       prove was_never_done()
-      if not sample_prime(field, edit answers, edit sampler, calculation) { spent = :samples }
+      match sample_prime(field, edit answers, edit sampler, calculation) {
+        :none_needed | :too_many_skips => {}
+        :out_of_samples => spent = :samples
+      }
     } else {
       spent = :primes
     }
@@ -194,14 +197,17 @@ fn start_prime(field: Field, edit answers: [Progress]) {
   for edit answer in answers { answer.start_prime(field) }
 }
 
-// Samples under one prime for as long as any answer needs it, or until there are too many skips in
-// a row. Returns false if the budget for samples runs out first.
+// Why the calls under a prime stopped.
+type PrimeEnding = none_needed | too_many_skips | out_of_samples
+
+// Samples under one prime for as long as any answer needs it, unless there are too many skips in a
+// row or the budget for samples runs out.
 fn sample_prime<E>(
   field: Field,
   edit answers: [Progress],
   edit sampler: Sampler,
   calculation: fn(Field, Residue) -> List<Residue>? fails E,
-) -> Bool fails E {
+) -> PrimeEnding fails E {
   proved require every answer in answers {
     answer.is_under(field)
       and if answer.is_open() {
@@ -246,12 +252,12 @@ fn sample_prime<E>(
   claim if succeeds and is_any_open(answers) { was_never_done() } except [calculation]
 
   // And the calls go on for as long as any answer needs them.
-  claim if succeeds and result {
-    (every answer in answers { not answer.needs_sample() })
-      or last Sampler.fresh_sample returned :too_many_skips
+  claim if succeeds and result is :none_needed { not is_any_in_need(answers) }
+  claim if succeeds and result is :too_many_skips {
+    last Sampler.fresh_sample returned :too_many_skips
   } except [calculation]
 
-  claim if succeeds and not result {
+  claim if succeeds and result is :out_of_samples {
     sampler.samples == sampler.options.max_samples and is_any_in_need(answers)
   }
 
@@ -269,12 +275,12 @@ fn sample_prime<E>(
 
     match sampler.fresh_sample(field, answers.size, calculation) {
       :sampled(sample) => share(field, sample, edit answers)
-      :too_many_skips => return true
-      :out_of_samples => return false
+      :too_many_skips => return :too_many_skips
+      :out_of_samples => return :out_of_samples
     }
   }
 
-  true
+  :none_needed
 }
 
 spec fn matches_first_samples(found: Settled, position: Int, field: Field, checks: Int) -> Bool {
