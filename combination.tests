@@ -11,7 +11,7 @@ const primes: [u64; 4] = [
 fn field_at(index: Int) -> Field { field_of(primes[index]) }
 
 fn image_of(formula: Formula, index: Int) -> Image {
-  formula.modulo(field_at(index)) else panic("no denominator is a multiple of the prime")
+  formula.image_to_check(field_at(index)) else panic("no denominator is a multiple of the prime")
 }
 
 // (1 + x + x^2 + ...) / x^n. It's reduced, unless it's 0 over a power of x.

@@ -57,8 +57,8 @@ spec fn was_asked(field: Field) -> Bool {
   any sampling.ask(asked, _) returned _ { asked.prime == field.prime }
 }
 
-// True if the calls so far bear the verdict out.
-pub spec fn is_borne_out(verdict: Verdict, earlier: Settled, options: Options) -> Bool {
+// True if the calls so far justify the verdict.
+pub spec fn is_verdict_justified(verdict: Verdict, earlier: Settled, options: Options) -> Bool {
   formula = earlier.formula
   match verdict {
     :confirmed(prime) => has_always_matched(formula)
@@ -83,7 +83,7 @@ pub fn reach_verdict<E>(
   spec options = old sampler.options
 
   proved require sampler.samples == 0 and sampler.primes.is_empty()
-  claim if succeeds { is_borne_out(result, earlier, options) } except [calculation]
+  claim if succeeds { is_verdict_justified(result, earlier, options) } except [calculation]
   claim if succeeds { sampler.has_counted_since(old sampler) } except [calculation]
   claim if is_above(degrees_of(earlier.formula), options.max_degree) {
     succeeds and result is :stopped(:degree)
@@ -167,7 +167,7 @@ fn check_under<E>(
     identical(asked, field) and (old sampler).is_fresh(asked, x)
   } except [calculation]
 
-  image = try formula.modulo(field)
+  image = try formula.image_to_check(field)
   for matches in 0..sampler.options.checks {
     invariant sampler.has_counted_since(old sampler) and sampler.options == old sampler.options
     invariant sampler.has_noted_since(old sampler, field) and has_always_matched(formula)

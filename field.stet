@@ -57,7 +57,7 @@ pub spec fn Field.stands_for(self, a: Residue, n: Int) -> Bool { congruent(@valu
 pub spec fn Field.has(self, a: Residue) -> Bool { a.prime == @prime }
 
 // Panics unless the residue was made under this field's prime.
-internal fn Field.check(self, a: Residue) {
+internal fn Field.require_own(self, a: Residue) {
   claim @has(a)
   claim if @has(a) { wrong_prime never called }
 
@@ -160,7 +160,7 @@ pub fn Field.to_u64(self, a: Residue) -> u64 {
   claim if @has(a) { wrong_prime never called }
   claim result == @value(a) and result < @prime
 
-  @check(a)
+  @require_own(a)
   @scaled_product(1, a).scaled
 }
 
@@ -169,8 +169,8 @@ pub fn Field.add(self, a: Residue, b: Residue) -> Residue {
   claim if @has(a) and @has(b) { wrong_prime never called }
   claim @has(result) and @stands_for(result, @value(a) + @value(b))
 
-  @check(a)
-  @check(b)
+  @require_own(a)
+  @require_own(b)
   sum = a.scaled + b.scaled
   Residue { scaled: if sum >= @prime { sum - @prime } else { sum }, prime: @prime }
 }
@@ -180,8 +180,8 @@ pub fn Field.sub(self, a: Residue, b: Residue) -> Residue {
   claim if @has(a) and @has(b) { wrong_prime never called }
   claim @has(result) and @stands_for(result, @value(a) - @value(b))
 
-  @check(a)
-  @check(b)
+  @require_own(a)
+  @require_own(b)
   @difference(a.scaled, b.scaled)
 }
 
@@ -198,8 +198,8 @@ pub fn Field.mul(self, a: Residue, b: Residue) -> Residue {
   claim if @has(a) and @has(b) { wrong_prime never called }
   claim @has(result) and @stands_for(result, @value(a) * @value(b))
 
-  @check(a)
-  @check(b)
+  @require_own(a)
+  @require_own(b)
   @scaled_product(a.scaled, b)
 }
 
@@ -212,7 +212,7 @@ pub fn Field.div(self, a: Residue, b: Residue) -> Residue? {
     @has(quotient) and is_quotient(@value(quotient), @value(a), @value(b), @prime)
   }
 
-  @check(a)  // A division by zero wouldn't reach `mul`.
+  @require_own(a)  // A division by zero wouldn't reach `mul`.
   inverse = try @inverse(b)
   proof scaled_value(self, inverse)
   @mul(a, inverse)
@@ -251,7 +251,7 @@ pub fn Field.pow(self, base: Residue, exponent: u64) -> Residue {
   claim if @has(base) { wrong_prime never called }
   claim @has(result) and @stands_for(result, @value(base).power(exponent))
 
-  @check(base)  // A power of 0 wouldn't reach `mul`.
+  @require_own(base)  // A power of 0 wouldn't reach `mul`.
   var power = @one, square = base
   for bit in 0..exponent.bit_width() {
     // The square is the power that the next bit stands for.

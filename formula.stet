@@ -137,9 +137,10 @@ internal spec fn Formula.is_checkable_under(self, prime: u64) -> Bool {
   any field: Field { field.prime == prime and @is_checkable_in(field) }
 }
 
-// Returns none if the field's prime divides the denominator of some coefficient, or gives a reduced
-// degree. Part of the formula is then lost, and no sample could show that it's wrong.
-internal fn Formula.modulo(self, field: Field) -> Image? {
+// Returns the formula's image if the field's prime can check it. It can't if it divides the
+// denominator of some coefficient, since there's then no image. Nor can it if it gives a reduced
+// degree, since the image has then lost a part, and no sample could show that that part is wrong.
+internal fn Formula.image_to_check(self, field: Field) -> Image? {
   claim (result is not none) == @is_checkable_in(field)
   claim if result is some(image) { identical(image.field, field) and @has_image(image) }
 

@@ -88,7 +88,7 @@ fn digit_lists(size: Int, base: Int) -> List<List<Int>> {
   List.filled_by(base.pow(size), n => List.filled_by(size, i => n / base.pow(i) % base))
 }
 
-test "a small formula has an image under 3 exactly if trying every factor shows it keeps its degrees" {
+test "3 can check a small formula exactly if trying every factor shows it keeps its degrees" {
   factors = [1, 2, 3].flat_map(degree => digit_lists(degree, 3)).map(lower => lower + [1])
   (top_size, bottom_degree) = (each(0..=4), each(0..=3))
   bottoms = digit_lists(bottom_degree, 3).map(lower => lower + [1])
@@ -97,7 +97,7 @@ test "a small formula has an image under 3 exactly if trying every factor shows 
       formula = checked(top, bottom, 1_000_003) else continue
       is_reduced = top.last() == 3
         or factors.any(factor => divides(factor, bottom, 3) and divides(factor, top, 3))
-      expect (formula.modulo(field_of(3)) is none) == is_reduced
+      expect (formula.image_to_check(field_of(3)) is none) == is_reduced
     }
   }
 }
@@ -144,6 +144,6 @@ test "a long value is found in good time, whether its point or its coefficients 
   field = field_of(largest_prime)
   formula = Formula.new(numerator, denominator, field) else panic("one of the two is 1")
   point = x.modulo(field) else panic("the prime is odd")
-  expected = formula.modulo(field)?.at(point) else panic("it isn't a pole")
+  expected = formula.image_to_check(field)?.at(point) else panic("it isn't a pole")
   expect formula.at(x)?.modulo(field) == expected
 }

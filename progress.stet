@@ -187,7 +187,7 @@ pub fn Progress.start_prime(edit self, field: Field) {
 
   @points = proof_only([])
   @primes.push(field.prime)
-  if @combination.candidate() is some(formula) and formula.modulo(field) is some(image) {
+  if @combination.candidate() is some(formula) and formula.image_to_check(field) is some(image) {
     @stage = :checking(Check { formula, image, matches: 0 })
   } else {
     @stage = :fitting(Fitting.new(field, @combination.degrees))

@@ -203,7 +203,7 @@ fn ask<E>(
     panic("the calculation returned a list of {returned} answers, but the search is for {count}")
   }
 
-  for y in ys { field.check(y) }
+  for y in ys { field.require_own(y) }
   ys
 }
 

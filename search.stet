@@ -26,14 +26,13 @@ pub spec fn was_settled(found: Settled, position: Int, options: Options) -> Bool
 }
 
 // True if the entry counts just the primes that were drawn up to its check prime, which didn't
-// build it and can check it, and its degrees are within the budget.
-pub spec fn is_in_order(found: Settled, options: Options) -> Bool {
+// build it and can check it.
+pub spec fn has_valid_primes(found: Settled, options: Options) -> Bool {
   earlier = found.primes.size + found.primes_set_aside
   earlier < primes_drawn() <= options.max_primes
     and was_drawn(found.check_prime, earlier)
     and not found.primes.has(found.check_prime)
     and found.formula.is_checkable_under(found.check_prime)
-    and not is_above(degrees_of(found.formula), options.max_degree)
 }
 
 // True if this prime was drawn after just that many others.
@@ -43,9 +42,11 @@ spec fn was_drawn(prime: u64, earlier: Int) -> Bool {
 }
 
 // True if that's how the answer at this position ended, and a budget that it blames was all spent.
-pub spec fn is_justified(outcome: Outcome, position: Int, options: Options) -> Bool {
+pub spec fn is_outcome_justified(outcome: Outcome, position: Int, options: Options) -> Bool {
   match outcome {
-    :settled(found) => was_settled(found, position, options) and is_in_order(found, options)
+    :settled(found) => was_settled(found, position, options)
+      and has_valid_primes(found, options)
+      and not is_above(degrees_of(found.formula), options.max_degree)
     :stopped(:samples) => calls_made() == options.max_samples
     :stopped(:primes) => primes_drawn() == options.max_primes
     :stopped(:degree) => true
@@ -92,7 +93,7 @@ pub fn search<E>(
   } except [calculation]
 
   claim if succeeds {
-    every i in 0..count { is_justified(result.answers[i], i, options) }
+    every i in 0..count { is_outcome_justified(result.answers[i], i, options) }
   } except [calculation]
 
   // Nothing takes back an answer that was settled or given up.
@@ -164,11 +165,11 @@ pub fn search<E>(
 
   // These steps take each kind of outcome by itself, which keeps the proof short.
   prove every answer in answers {
-    if answer.outcome() is some(:settled(found)) { is_in_order(found, options) }
+    if answer.outcome() is some(:settled(found)) { has_valid_primes(found, options) }
   }
 
   prove every i in 0..count {
-    if answers[i].outcome() is some(outcome) { is_justified(outcome, i, options) }
+    if answers[i].outcome() is some(outcome) { is_outcome_justified(outcome, i, options) }
   }
 
   Report { answers: outcomes(answers, spent), samples: sampler.samples, skipped: sampler.skipped }

@@ -44,7 +44,7 @@ fn keeps_its_degrees(formula: Formula, field: Field) -> Bool {
 
 fn Replay.confirms(edit self, formula: Formula, field: Field, checks: Int) -> Bool {
   if not keeps_its_degrees(formula, field) { return false }
-  image = formula.modulo(field) else panic("the prime can check it")
+  image = formula.image_to_check(field) else panic("the prime can check it")
   for _ in 0..checks {
     (x, y) = @next() else return false
     if image.at(x) != y { return false }

@@ -7,7 +7,7 @@ pub module
 
 import ./budget { is_above }
 import ./confirmation {
-  Place, has_passed_none_over, is_borne_out, is_undecided, may_check, reach_verdict,
+  Place, has_passed_none_over, is_verdict_justified, is_undecided, may_check, reach_verdict,
 }
 import ./field as fields
 import ./formula as formulas { degrees_of }
@@ -16,7 +16,7 @@ import ./outcome as outcomes
 import ./sampler as sampling {
   Sampler, calls_made, calls_skipped, is_new_point, is_within_budgets, primes_drawn,
 }
-import ./search { is_justified, search, was_never_done }
+import ./search { is_outcome_justified, search, was_never_done }
 
 pub type Field = fields.Field
 pub type Residue = fields.Residue
@@ -69,7 +69,9 @@ pub fn recover<E>(
 ) -> Recovery fails Exhausted | E {
   // The formula passed its check under a prime that didn't build it, and its degrees are within the
   // budget.
-  claim if succeeds { is_justified(:settled(result.answer()), 0, options) } except [calculation]
+  claim if succeeds { is_outcome_justified(:settled(result.answer()), 0, options) } except [
+    calculation,
+  ]
 
   // Every sample is fresh and within the budgets, and the calls stop once a check has passed.
   claim before sampling.ask(field, x) { is_new_point(field, x) } except [calculation]
@@ -93,7 +95,7 @@ pub fn recover<E>(
   claim if fails Exhausted(e) {
     e.samples == calls_made()
       and e.skipped == calls_skipped()
-      and is_justified(:stopped(e.budget), 0, options)
+      and is_outcome_justified(:stopped(e.budget), 0, options)
   } except [calculation]
 
   report = search(1, (field, x) => [try calculation(field, x)], options)
@@ -135,14 +137,16 @@ pub fn recover_all<E>(
 ) -> Recoveries fails Incomplete | E {
   claim if succeeds {
     result.answers.size == count
-      and (every i in 0..count { is_justified(:settled(result.answers[i]), i, options) })
+      and (every i in 0..count {
+        is_outcome_justified(:settled(result.answers[i]), i, options)
+      })
       and result.samples == calls_made()
       and result.skipped == calls_skipped()
   } except [calculation]
 
   claim if fails Incomplete(e) {
     e.answers.size == count
-      and (every i in 0..count { is_justified(e.answers[i], i, options) })
+      and (every i in 0..count { is_outcome_justified(e.answers[i], i, options) })
       and (any outcome in e.answers { outcome is :stopped(_) })
       and e.samples == calls_made()
       and e.skipped == calls_skipped()
@@ -189,7 +193,7 @@ pub fn confirm<E>(
   options: Options = Options {},
 ) -> Recovery fails Differs | Exhausted | E {
   claim if succeeds {
-    is_borne_out(:confirmed(result.check_prime), earlier, options)
+    is_verdict_justified(:confirmed(result.check_prime), earlier, options)
       and result.samples == calls_made()
       and result.skipped == calls_skipped()
   } except [calculation]
@@ -200,13 +204,13 @@ pub fn confirm<E>(
   }
 
   claim if fails Differs(e) {
-    is_borne_out(:differs(Place { prime: e.prime, point: e.point }), earlier, options)
+    is_verdict_justified(:differs(Place { prime: e.prime, point: e.point }), earlier, options)
       and e.samples == calls_made()
       and e.skipped == calls_skipped()
   } except [calculation]
 
   claim if fails Exhausted(e) {
-    is_borne_out(:stopped(e.budget), earlier, options)
+    is_verdict_justified(:stopped(e.budget), earlier, options)
       and e.samples == calls_made()
       and e.skipped == calls_skipped()
   } except [calculation]
