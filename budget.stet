@@ -14,7 +14,8 @@ pub data Options {
   max_degree: Size = 1_000,
   // How many fresh samples in a row have to agree, both to end a fit and to accept a formula.
   checks: Positive = 2,
-  // A prime is set aside if the calculation divides by zero more than this many times in a row.
+  // A prime gets no more calls once the calculation has divided by zero more than this many times
+  // in a row. A fit or a check that's unfinished is then dropped, and one that's finished stands.
   max_skips: Size = 32,
   // Chooses the primes and the points. The same seed gives the same calls.
   seed: u64 = 0,

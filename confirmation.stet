@@ -1,4 +1,7 @@
 // Checks an earlier formula against a calculation, and fits nothing.
+//
+// There's one answer, but the calculation here returns it in a list of one. That lets it use a
+// search's Sampler, and so the same primes, points, budgets and claims about calls.
 
 import ./budget { Budget, Options, is_above }
 import ./field as fields { Field, Residue }

@@ -30,7 +30,9 @@ pub spec fn calls_made() -> Int { ask.calls.size }
 
 pub spec fn calls_skipped() -> Int { ask.calls.count(call => call.result is some(none)) }
 
-// This counts those that gave a value under this prime.
+// This counts those that gave a value under this prime. A function's `calls` keep their results but
+// not their arguments, so it reads the prime from the first value. `ask` claims that every value is
+// under the prime of its call.
 pub spec fn values_under(prime: u64) -> Int {
   ask.calls.count(call => call.result is some(some(ys)) and ys.size > 0 and ys[0].is_under(prime))
 }
