@@ -226,7 +226,10 @@ pub fn Progress.add(edit self, point: Point) {
       :unfinished => {}
       // A prime that didn't confirm this candidate can still help to build the next.
       :failed => @stage = :fitting(Fitting.new(point.field, @combination.degrees))
-      :passed => @stage = :closed(:settled(check.settled(@combination.primes, @primes.size)))
+      :passed => {
+        found = settled(check.formula, @combination.primes, point.field.prime, @primes.size)
+        @stage = :closed(:settled(found))
+      }
     }
     :fitting(fitting) => match fitting.advance(point, @options) {
       :unfinished => {}
@@ -256,14 +259,9 @@ fn Check.advance(edit self, point: Point, checks: Int) -> CheckStatus {
   if @matches < checks { :unfinished } else { :passed }
 }
 
-// The result of a check that has passed. The count of the primes that were drawn includes its own.
-fn Check.settled(self, built_from: [u64], drawn: Size) -> Settled {
-  Settled {
-    formula: @formula,
-    primes: built_from,
-    check_prime: @image.field.prime,
-    primes_set_aside: drawn - built_from.size - 1,
-  }
+// The result of a check that has passed. `drawn` counts the primes so far, with the check prime.
+fn settled(take formula: Formula, primes: [u64], check_prime: u64, drawn: Size) -> Settled {
+  Settled { formula, primes, check_prime, primes_set_aside: drawn - primes.size - 1 }
 }
 
 // A continued fraction, and how many fresh samples in a row it has just predicted.
