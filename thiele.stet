@@ -7,7 +7,7 @@ pub module
 
 import ./budget { is_above }
 import ./confirmation {
-  Place, has_passed_none_over, is_verdict_justified, is_undecided, may_check, reach_verdict,
+  Place, has_passed_none_over, is_undecided, is_verdict_justified, may_check, reach_verdict,
 }
 import ./field as fields
 import ./formula as formulas { degrees_of }
@@ -67,8 +67,7 @@ pub fn recover<E>(
   calculation: fn(Field, Residue) -> Residue? fails E,
   options: Options = Options {},
 ) -> Recovery fails Exhausted | E {
-  // The formula passed its check under a prime that didn't build it, and its degrees are within the
-  // budget.
+  // The formula passed its check under a prime that didn't build it, and is within the budgets.
   claim if succeeds { is_outcome_justified(:settled(result.answer()), 0, options) } except [
     calculation,
   ]
